@@ -1,0 +1,70 @@
+// The studio's catalog, which places each structure under regions and systems.
+import unicode
+import ./sheet { Row }
+import ./tree { Tree }
+
+pub const structures_file = "structures.csv"
+
+pub type Side = left | right
+
+// The left and right versions of a pair are two structures, such as "Femur (left)" and
+// "Femur (right)". `regions` and `systems` have each branch that it's under, at any depth, once.
+pub data Structure {
+  name: Text,
+  side: Side?,
+  synonyms: List<Text>,
+  regions: List<Size>,
+  systems: List<Size>,
+}
+
+// A structure is known by its position in `structures`, whichever route leads to it.
+pub type Catalog {
+  pub readonly regions: Tree,
+  pub readonly systems: Tree,
+  pub readonly structures: List<Structure> = [],
+  by_name: Map<Text, Size> = Map(),
+}
+
+pub fn parse(structures_csv: Str) -> Catalog {
+  var catalog = Catalog { regions: Tree.new("Whole body"), systems: Tree.new("All systems") }
+  headings = ["name", "paired", "region", "system", "synonyms"]
+  for row in sheet.rows(structures_file, structures_csv, headings) { catalog.add_structures(row) }
+
+  catalog
+}
+
+pub fn Catalog.find(self, name: Str) -> Size? { @by_name.get(unicode.name_key(name)) }
+
+fn Catalog.add_structures(edit self, row: Row) {
+  base_name = row.name("name")
+  synonyms = row.items("synonyms")
+  regions = place(edit @regions, row, "region")
+  systems = place(edit @systems, row, "system")
+  for side in sides(row) {
+    name = if side is some(known) { "{base_name} ({known.name})" } else { base_name }
+    if @find(name) is not none { fail row.mistake("\"{name}\" is listed twice") }
+
+    @by_name[unicode.name_key(name)] = @structures.size
+    @structures.push(Structure { name, side, synonyms, regions, systems })
+  }
+}
+
+fn sides(row: Row) -> List<Side?> {
+  is_paired = row.cell("paired").to_bool() else fail row.mistake("\"paired\" has to be yes or no")
+  if is_paired { [Side.left, Side.right] } else { [none] }
+}
+
+// Adds a cell's paths, such as "Leg/Thigh; Leg/Knee", and returns the branches along them.
+fn place(edit hierarchy: Tree, row: Row, heading: Str) -> List<Size> {
+  paths = row.items(heading)
+  if paths.is_empty() { fail row.mistake("\"{heading}\" is blank") }
+
+  var branches = List<Size>()
+  for path in paths {
+    names: List<Text> = path.split('/').map(name => Text(unicode.trim(name)))
+    if names.has("") { fail row.mistake("\"{path}\" has a branch with no name") }
+    for branch in hierarchy.add_path(names) { branches.push_unique(branch) }
+  }
+
+  branches
+}

@@ -1,0 +1,67 @@
+// Reads a CSV file that people keep in a spreadsheet, and says where its mistakes are.
+import csv
+import unicode
+
+pub data Mistake { file: Text, line: Size, message: Text }
+
+// `cells` has the trimmed text under each heading that was asked for.
+pub type Row { file: Text, line: Size, cells: Map<Text, Text> }
+
+// Returns the rows that aren't blank. The file has to have these headings, and may have others.
+pub fn rows(file: Str, text: Str, headings: [Str]) -> List<Row> {
+  read_rows(file, text, headings) catch csv.ParseError(e) {
+    fail Mistake { file, line: e.line, message: "{e.kind.message()}" }
+  }
+}
+
+fn read_rows(file: Str, text: Str, headings: [Str]) -> List<Row> {
+  var reader = csv.named_reader(text, ','), found = List<Row>()
+  reader.rename_columns(name => unicode.name_key(name))
+  columns = headings.map(heading => {
+    reader.names.find_where(name => name == heading)
+      else fail Mistake { file, line: 1, message: "there's no column called \"{heading}\"" }
+  })
+
+  while reader.next() {
+    var cells = Map<Text, Text>()
+    for at, heading in headings { cells[heading] = unicode.trim(reader.row[columns[at]]) }
+    if cells.any((_, cell) => not cell.is_empty()) {
+      found.push(Row { file, line: reader.line, cells })
+    }
+  }
+
+  found
+}
+
+pub fn Row.mistake(self, message: Str) -> Mistake { Mistake { file: @file, line: @line, message } }
+
+pub fn Row.cell(self, heading: Str) -> Str {
+  @cells.get(heading) else panic("the heading wasn't passed to `rows`")
+}
+
+// Returns a cell that will be shown as a name, and so can't be blank.
+pub fn Row.name(self, heading: Str) -> Text {
+  name = @cell(heading)
+  if name.is_empty() { fail @mistake("\"{heading}\" is blank") }
+  @check_printable(heading, name)
+  name
+}
+
+// Returns the items of a cell that has semicolons between them. There may be none.
+pub fn Row.items(self, heading: Str) -> List<Text> {
+  var items = List<Text>()
+  for untrimmed in @cell(heading).split(';') {
+    item = unicode.trim(untrimmed)
+    @check_printable(heading, item)
+    if not item.is_empty() { items.push(item) }
+  }
+
+  items
+}
+
+// A line break or an escape code in a name could forge a line of the printed list.
+fn Row.check_printable(self, heading: Str, text: Str) {
+  if text.chars.any(char => char.is_unsafe_to_print()) {
+    fail @mistake("\"{heading}\" has a line break or another control character")
+  }
+}

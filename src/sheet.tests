@@ -1,0 +1,26 @@
+fn only_row(text: Str) -> Row { rows("a.csv", text, ["name"])[0] }
+
+test "a spreadsheet's export is read: a byte-order mark, other columns, blank rows and spaces" {
+  found = rows("a.csv", "\u{feff}Notes, Name \r\n,\r\nold, Femur \r\n", ["name"])
+  expect found.map(row => (row.line, row.name("name"))) == [(3, "Femur")]
+}
+
+test "a missing column and a broken row are reported with their lines" {
+  expect rows("a.csv", "title\n", ["name"]) fails Mistake {
+    file: "a.csv",
+    line: 1,
+    message: "there's no column called \"name\"",
+  }
+
+  expect rows("a.csv", "", ["name"]) fails Mistake { line: 1, .. }
+  expect rows("a.csv", "name\nFemur\nTibia,yes\n", ["name"]) fails Mistake { line: 3, .. }
+}
+
+test "a list may have spaces and line breaks around its semicolons" {
+  expect only_row("name\n\"Femur ;\nTibia;\"").items("name") == ["Femur", "Tibia"]
+}
+
+test "a name can't hold a control character" {
+  expect only_row("name\n\"Fe\nmur\"").name("name") fails Mistake { line: 2, .. }
+  expect only_row("name\nTibia; \x1b[2JFemur").items("name") fails Mistake { line: 2, .. }
+}
