@@ -1,9 +1,11 @@
-// The studio's catalog, which places each structure under regions and systems.
+// The studio's catalog, which places each structure under regions and systems, and says which
+// structures are in each model file.
 import unicode
 import ./sheet { Row }
 import ./tree { Tree }
 
 pub const structures_file = "structures.csv"
+pub const models_file = "models.csv"
 
 pub type Side = left | right
 
@@ -17,23 +19,40 @@ pub data Structure {
   systems: List<Size>,
 }
 
+// A level of detail. As in most 3D tools, 0 is the finest.
+pub type Lod = u8
+
+// A model that has several structures is a combined model.
+pub data Model { file: Text, lod: Lod, polygons: u32, structures: List<Size> }
+
 // A structure is known by its position in `structures`, whichever route leads to it.
 pub type Catalog {
   pub readonly regions: Tree,
   pub readonly systems: Tree,
   pub readonly structures: List<Structure> = [],
+  pub readonly models: List<Model> = [],
   by_name: Map<Text, Size> = Map(),
 }
 
-pub fn parse(structures_csv: Str) -> Catalog {
+pub fn parse(structures_csv: Str, models_csv: Str) -> Catalog {
   var catalog = Catalog { regions: Tree.new("Whole body"), systems: Tree.new("All systems") }
   headings = ["name", "paired", "region", "system", "synonyms"]
   for row in sheet.rows(structures_file, structures_csv, headings) { catalog.add_structures(row) }
+
+  var files = Set<Text>()
+  for row in sheet.rows(models_file, models_csv, ["file", "lod", "polygons", "contains"]) {
+    model = catalog.read_model(row)
+    if not files.add(model.file) { fail row.mistake("\"{model.file}\" is listed twice") }
+    catalog.models.push(model)
+  }
 
   catalog
 }
 
 pub fn Catalog.find(self, name: Str) -> Size? { @by_name.get(unicode.name_key(name)) }
+
+// Returns the levels of detail that the studio uses, finest first.
+pub fn Catalog.lods(self) -> List<Lod> { Set.of(@models.map(model => model.lod)).keys().sorted() }
 
 fn Catalog.add_structures(edit self, row: Row) {
   base_name = row.name("name")
@@ -67,4 +86,24 @@ fn place(edit hierarchy: Tree, row: Row, heading: Str) -> List<Size> {
   }
 
   branches
+}
+
+fn Catalog.read_model(self, row: Row) -> Model {
+  file = row.name("file")
+  lod = Lod(row.whole_number("lod", Lod.max_value()))
+  polygons = u32(row.whole_number("polygons", u32.max_value()))
+
+  var structures = Set<Size>()
+  for name in row.items("contains") {
+    structure = @find(name) else fail row.mistake(@explain_unknown(name))
+    if not structures.add(structure) { fail row.mistake("\"{name}\" is in this model twice") }
+  }
+
+  if structures.is_empty() { fail row.mistake("\"contains\" is blank") }
+  Model { file, lod, polygons, structures: structures.keys().sorted() }
+}
+
+fn Catalog.explain_unknown(self, name: Str) -> Text {
+  if @find("{name} (left)") is none { return "\"{name}\" isn't a name in {structures_file}" }
+  "\"{name}\" needs a side, as in \"{name} (left)\""
 }

@@ -1,6 +1,20 @@
+import ./samples
 import ./sheet { Mistake }
 
-fn with_structures(rows: Str) -> Catalog { parse("name,paired,region,system,synonyms\n{rows}") }
+fn from_rows(structures: Str, models: Str) -> Catalog {
+  parse("name,paired,region,system,synonyms\n{structures}", "file,lod,polygons,contains\n{models}")
+}
+
+fn with_structures(rows: Str) -> Catalog { from_rows(rows, "") }
+
+fn with_models(rows: Str) -> Catalog {
+  from_rows("Femur,yes,Leg,Bones,\nSacrum,no,Pelvis,Bones,", rows)
+}
+
+fn model_mistake(rows: Str) -> Text {
+  _ = with_models(rows) catch Mistake(e) { return "{e.file}:{e.line}: {e.message}" }
+  "accepted"
+}
 
 fn structure_mistake(rows: Str) -> Text {
   _ = with_structures(rows) catch Mistake(e) { return "{e.file}:{e.line}: {e.message}" }
@@ -34,4 +48,33 @@ test "a structure needs a name of its own, a region and a system" {
     == `structures.csv:2: "paired" has to be yes or no`
   expect structure_mistake("Femur,yes,Leg,Bones,\nfemur (left),no,Knee,Bones,")
     == `structures.csv:3: "femur (left)" is listed twice`
+}
+
+test "a model has one structure or several, at a level of detail" {
+  catalog = with_models("a.glb,2,500,Sacrum; femur (left)\nb.glb,0,4294967295,Sacrum")
+  expect catalog.models[0] == Model { file: "a.glb", lod: 2, polygons: 500, structures: [0, 2] }
+  expect catalog.models[1].polygons == 4_294_967_295
+  expect catalog.lods() == [0, 2]
+}
+
+test "a model has to say exactly what it contains" {
+  expect model_mistake("a.glb,0,5,") == `models.csv:2: "contains" is blank`
+  expect model_mistake("a.glb,0,5,Femer") == `models.csv:2: "Femer" isn't a name in structures.csv`
+  expect model_mistake("a.glb,0,5,Femur")
+    == `models.csv:2: "Femur" needs a side, as in "Femur (left)"`
+  expect model_mistake("a.glb,0,5,Sacrum;sacrum") == `models.csv:2: "sacrum" is in this model twice`
+  expect model_mistake("a.glb,0,5,Sacrum\na.glb,0,5,Femur (left)")
+    == `models.csv:3: "a.glb" is listed twice`
+}
+
+test "a model's numbers have to be in range" {
+  expect model_mistake("a.glb,{each("high", "-1", "256")},5,Sacrum")
+    == `models.csv:2: "lod" has to be a whole number from 0 to 255`
+  expect model_mistake("a.glb,0,{each("", "-1", "1.5", "4294967296")},Sacrum")
+    == `models.csv:2: "polygons" has to be a whole number from 0 to 4294967295`
+}
+
+test "the sample catalog is valid" {
+  catalog = samples.studio()
+  expect catalog.structures.size == 77 and catalog.lods() == [0, 1, 2]
 }

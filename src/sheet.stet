@@ -47,6 +47,11 @@ pub fn Row.name(self, heading: Str) -> Text {
   name
 }
 
+pub fn Row.whole_number(self, heading: Str, largest: Int) -> Int {
+  if @cell(heading).to_int() is some(number) and 0 <= number <= largest { return number }
+  fail @mistake("\"{heading}\" has to be a whole number from 0 to {largest}")
+}
+
 // Returns the items of a cell that has semicolons between them. There may be none.
 pub fn Row.items(self, heading: Str) -> List<Text> {
   var items = List<Text>()
