@@ -1,0 +1,119 @@
+// A shot's asset list. Only `assemble` can make one, so its rules hold whichever files are
+// proposed.
+import ./catalog { Model }
+import ./selection { Mark }
+
+// `files` has positions in the catalog's models, and `missing` has positions in its structures.
+pub type AssetList {
+  pub readonly files: List<Size>,
+  pub readonly missing: List<Size>,
+  pub readonly polygons: Int,
+}
+
+// A model can be used if it has something that she included, and nothing that she excluded.
+pub fn is_usable(model: Model, marks: [Mark]) -> Bool {
+  model.structures.any(id => marks[id] is :included)
+    and model.structures.all(id => marks[id] is not :excluded)
+}
+
+spec fn is_covered(structure: Int, files: [Size], models: [Model]) -> Bool {
+  any file in files { models[file].structures.has(structure) }
+}
+
+spec fn has_nothing_doubled(files: [Size], models: [Model]) -> Bool {
+  every i in 0..files.size {
+    every j in 0..i {
+      every id in models[files[i]].structures { not models[files[j]].structures.has(id) }
+    }
+  }
+}
+
+spec fn has_mark(model: Model, marks: [Mark], mark: Mark) -> Bool {
+  any id in model.structures { marks.get(id) == mark }
+}
+
+spec fn overlaps(model: Model, files: [Size], models: [Model]) -> Bool {
+  any id in model.structures { is_covered(id, files, models) }
+}
+
+// Goes through the proposed models and then all the others, and takes each usable one that doubles
+// nothing.
+pub fn assemble(models: [Model], marks: [Mark], proposed: [Size]) -> AssetList {
+  claim has_nothing_doubled(result.files, models)
+  claim every file in result.files { not has_mark(models[file], marks, :excluded) }
+  claim every file in result.files { has_mark(models[file], marks, :included) }
+  claim result.polygons == result.files.sum(file => Int(models[file].polygons))
+
+  // What's missing is exactly what she included and no file has.
+  claim every id in result.missing { id < marks.size }
+  claim every id in 0..marks.size {
+    result.missing.has(id) == (marks[id] is :included and not is_covered(id, result.files, models))
+  }
+
+  // No model of a missing structure could be added to the list.
+  claim every model in models {
+    if any id in model.structures { result.missing.has(id) } {
+      has_mark(model, marks, :excluded) or overlaps(model, result.files, models)
+    }
+  }
+
+  var draft = Draft { files: [], covered: List.filled(marks.size, false) }
+  for file in proposed {
+    invariant draft.is_sound(models, marks)
+
+    draft.offer(file, models, marks)
+  }
+
+  for file in 0..models.size {
+    invariant draft.is_sound(models, marks)
+    invariant every earlier in 0..file { draft.has_no_room_for(models[earlier], marks) }
+
+    draft.offer(file, models, marks)
+  }
+
+  var missing = List<Size>()
+  for id in 0..marks.size {
+    invariant every each in missing { each < id }
+    invariant every each in 0..id {
+      missing.has(each) == (marks[each] is :included and not draft.covered[each])
+    }
+
+    if marks[id] is :included and not draft.covered[id] { missing.push(id) }
+  }
+
+  polygons = draft.files.sum(file => Int(models[file].polygons))
+  AssetList { files: draft.files, missing, polygons }
+}
+
+// The files that have been taken so far, and whether each structure is in one of them.
+type Draft { files: List<Size>, covered: List<Bool> }
+
+spec fn Draft.is_sound(self, models: [Model], marks: [Mark]) -> Bool {
+  @covered.size == marks.size
+    and every file in @files { file < models.size }
+    and every id in 0..marks.size { @covered[id] == is_covered(id, @files, models) }
+    and has_nothing_doubled(@files, models)
+    and every file in @files { not has_mark(models[file], marks, :excluded) }
+    and every file in @files { has_mark(models[file], marks, :included) }
+}
+
+spec fn Draft.has_no_room_for(self, model: Model, marks: [Mark]) -> Bool {
+  not has_mark(model, marks, :included)
+    or has_mark(model, marks, :excluded)
+    or any id in model.structures { @covered.get(id) == true }
+}
+
+fn Draft.offer(edit self, file: Size, models: [Model], marks: [Mark]) {
+  proved require @is_sound(models, marks)
+  claim @is_sound(models, marks)
+  claim @has_no_room_for(models[file], marks)
+  claim every id in 0..marks.size {
+    if (old @covered)[id] { @covered[id] }
+  }
+
+  model = models[file]
+  if not is_usable(model, marks) or model.structures.any(id => @covered[id]) { return }
+
+  @files.push(file)
+  for id in model.structures { @covered[id] = true }
+}
