@@ -1,0 +1,41 @@
+// Returns candidates that each score the number of their structures.
+fn candidates_of(contents: [List<Size>]) -> List<Candidate> {
+  List.filled_by(contents.size, model => {
+    Candidate { model, structures: contents[model], score: Score { covered: contents[model].size } }
+  })
+}
+
+test "two small models beat the large one that overlaps them both" {
+  packing = pack(candidates_of([[1, 2, 3], [0, 1], [3, 4]]), 5, 1000)
+  expect packing.models.sorted() == [1, 2] and packing.is_best
+}
+
+test "with no steps it takes the highest score, and says that may not be best" {
+  expect pack(candidates_of([[1, 2, 3], [0, 1], [3, 4]]), 5, 0)
+    == Packing { models: [0], is_best: false }
+}
+
+test "models that share nothing need no steps" {
+  packing = pack(candidates_of([[0, 1], [2, 3]]), 4, 0)
+  expect packing.models.sorted() == [0, 1] and packing.is_best
+}
+
+test "thirty regional models that cross twenty system models are solved exactly" {
+  regions = List.filled_by(30, region => List.filled_by(21, system => Size(region * 21 + system)))
+  systems = List.filled_by(20, system => List.filled_by(30, region => Size(region * 21 + system)))
+  packing = pack(candidates_of(regions + systems), 630, 100_000)
+  expect packing.models.sorted() == List.filled_by(30, region => Size(region)) and packing.is_best
+}
+
+test "a search that's cut short overlaps nothing, and is no worse than none" (
+  masks: [u16; 12],
+  steps: u8,
+) {
+  contents = masks
+    .map(mask => List.filled_by(16, bit => Size(bit)).filter(bit => { ((mask >> bit) & 1) == 1 }))
+    .filter(structures => not structures.is_empty())
+  covered = pack(candidates_of(contents), 16, steps).models.flat_map(model => contents[model])
+  expect Set.of(covered).size == covered.size
+  expect covered.size
+    >= pack(candidates_of(contents), 16, 0).models.sum(model => contents[model].size)
+}
