@@ -1,0 +1,82 @@
+// The asset list as it's printed.
+import unicode
+import ./catalog { Catalog, Lod }
+import ./planner { Plan }
+import ./selection { Mark }
+
+// Why a structure is missing.
+table Gap      | explanation: Str {
+  no_model     | "no model"
+  excluded     | "only in models with something excluded"
+  would_double | "only usable by doubling something"
+}
+
+pub fn lines(studio: Catalog, marks: [Mark], lod: Lod, plan: Plan) -> List<Text> {
+  files = plan.assets.files.sorted_by(file => studio.models[file].file[..])
+  var out = file_table(studio, files)
+  out.push("Total: {totals(plan)}")
+
+  add_section(edit out, "Missing", missing_lines(studio, marks, plan.assets.missing))
+  add_section(edit out, "Not selected, but in these files", extra_lines(studio, marks, files))
+  add_section(
+    edit out,
+    "Not at LOD {lod}",
+    files.filter(file => studio.models[file].lod != lod).map(file => studio.models[file].file),
+  )
+
+  if not plan.is_best {
+    out.push("")
+    out.push("The combined models overlap in too many ways to try them all.")
+    out.push("Nothing is doubled, but another list may cover more or be lighter.")
+  }
+
+  out
+}
+
+pub fn totals(plan: Plan) -> Text {
+  polygons = plan.assets.polygons
+  noun = if polygons == 1 { "polygon" } else { "polygons" }
+  "{plan.assets.files.size.with_noun("file", "files")}, {polygons.with_commas()} {noun}"
+}
+
+fn file_table(studio: Catalog, files: [Size]) -> List<Text> {
+  if files.is_empty() { return [] }
+
+  var rows = List<List<Text>>()
+  rows.push(["File", "LOD", "Polygons", "Contains"])
+  for file in files {
+    model = studio.models[file]
+    contents = model.structures.map(id => studio.structures[id].name).join("; ")
+    rows.push([model.file, "{model.lod}", Int(model.polygons).with_commas(), contents])
+  }
+
+  unicode.format_table(rows, [:left, :right, :right]).lines().map(line => Text(line))
+}
+
+fn add_section(edit out: List<Text>, title: Str, items: [Text]) {
+  if items.is_empty() { return }
+  out.push("")
+  out.push("{title} ({items.size}):")
+  for item in items { out.push("  {item}") }
+}
+
+fn missing_lines(studio: Catalog, marks: [Mark], missing: [Size]) -> List<Text> {
+  var gaps = List.filled(marks.size, Gap.no_model)
+  for model in studio.models {
+    has_excluded = model.structures.any(id => marks[id] is :excluded)
+    for id in model.structures {
+      if gaps[id] is :would_double { continue }
+      gaps[id] = if has_excluded { :excluded } else { :would_double }
+    }
+  }
+
+  missing.map(id => "{studio.structures[id].name}: {gaps[id].explanation}")
+}
+
+fn extra_lines(studio: Catalog, marks: [Mark], files: [Size]) -> List<Text> {
+  files.flat_map(file => {
+    model = studio.models[file]
+    extras = model.structures.filter(id => marks[id] is not :included)
+    extras.map(id => "{studio.structures[id].name}: in {model.file}")
+  })
+}

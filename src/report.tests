@@ -1,0 +1,50 @@
+// Returns the report on a catalog whose structures are named A, B, C and so on.
+fn printed(models: Str, marks: [Mark], max_steps: Int = 1000) -> Text {
+  structures = "ABCDEF".char_list()[..marks.size].map(name => "{name},no,Leg,Bones,").join("\n")
+  studio = catalog.parse(
+    "name,paired,region,system,synonyms\n{structures}",
+    "file,lod,polygons,contains\n{models}",
+  )
+  lines(studio, marks, 0, planner.plan(studio.models, marks, 0, max_steps)).join("\n")
+}
+
+test "the files are in order of name, with a total and all that she should know about them" {
+  models = "z.glb,0,1200000,A\nbc.glb,1,345,B;C"
+  expect printed(models, [:included, :included, :unmarked, :included]) == """
+    File    LOD   Polygons  Contains
+    bc.glb    1        345  B; C
+    z.glb     0  1,200,000  A
+    Total: 2 files, 1,200,345 polygons
+
+    Missing (1):
+      D: no model
+
+    Not selected, but in these files (1):
+      C: in bc.glb
+
+    Not at LOD 0 (1):
+      bc.glb
+    """
+}
+
+test "a missing structure that has models says why they can't be used" {
+  models = "ab.glb,0,1,A;B\nbc.glb,0,2,B;C\ncde.glb,0,3,C;D;E"
+  expect printed(models, [:included, :included, :included, :included, :excluded]) == """
+    File    LOD  Polygons  Contains
+    ab.glb    0         1  A; B
+    Total: 1 file, 1 polygon
+
+    Missing (2):
+      C: only usable by doubling something
+      D: only in models with something excluded
+    """
+}
+
+test "an empty selection prints only its total" {
+  expect printed("a.glb,0,1,A", [:unmarked]) == "Total: 0 files, 0 polygons"
+}
+
+test "it says so if the search was cut short" {
+  expect printed("ab.glb,0,1,A;B\nbc.glb,0,2,B;C", [Mark.included; 3], max_steps: 0)
+    .ends_with("Nothing is doubled, but another list may cover more or be lighter.")
+}
