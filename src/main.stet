@@ -1,6 +1,7 @@
 // picker CATALOG
 //
-// Browses the anatomical models that the folder CATALOG describes.
+// Browses the anatomical models that the folder CATALOG describes, and prints the asset list for
+// those that the animator picks.
 import cli
 import io
 import screen_io { ScreenIo }
@@ -27,11 +28,14 @@ fn load(folder: Path) -> Catalog {
   )
 }
 
-// Takes over the terminal, runs the view until it ends, and then puts the terminal back.
+// Takes over the terminal, runs the view until it ends, and then puts the terminal back. Standard
+// output is kept for the list, so it can go to a file or a pipe.
 fn run_on_screen(edit app: App, studio: Catalog) -> ui.Ending {
-  (ending, received) = terminal.full_screen(time_to_stop, screen => with ScreenIo = screen.io() {
-    ui.run(edit app, (edit draft, edit provider) => with ui.View = edit provider {
-      view.show(edit draft, studio)
+  (ending, received) = terminal.take_over_output(() => {
+    terminal.full_screen(time_to_stop, screen => with ScreenIo = screen.io() {
+      ui.run(edit app, (edit draft, edit provider) => with ui.View = edit provider {
+        view.show(edit draft, studio)
+      })
     })
   })
 
@@ -51,13 +55,17 @@ fn main() -> u8 {
     return io.report(2, "picker: {system.unquoted_line(reason)}")
   }
 
-  var app = App.new()
+  var app = App.new(studio)
   ending = run_on_screen(edit app, studio) catch e {
     return io.report(1, "picker: can't use the terminal: {e}")
   }
 
-  match ending {
-    :quit => 0
-    :interrupted => 130  // as a shell reports Ctrl-C
+  if ending is :interrupted { return 130 }  // This is how a shell reports Ctrl-C.
+  if not app.wants_print { return 0 }
+
+  io.write_stdout(app.shot.report.join("\n") + "\n") catch e {
+    return io.report(1, "picker: can't print the list: {e}")
   }
+
+  0
 }

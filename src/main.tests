@@ -27,10 +27,17 @@ test "q quits, and the terminal is put back" {
   expect Stdout.out.contains("Whole body")
 }
 
-test "Ctrl-C isn't a success" {
+test "p prints the list once the screen is gone" {
   run_as_written()
-  Stdin.after(1s, "\x03")
-  expect main() == 130
+  Stdin.after(1s, "\t\tip")
+  expect main() == 0 and Terminal.mode is :normal
+  expect Stdout.out.ends_with("182,000  Cranium\nTotal: 1 file, 182,000 polygons\n")
+}
+
+test "Ctrl-C isn't a success, and prints no list" {
+  run_as_written()
+  Stdin.after(1s, "\t\ti\x03")
+  expect main() == 130 and not Stdout.out.ends_with("polygons\n")
 }
 
 test "the terminal is put back after SIGTERM" {

@@ -1,60 +1,111 @@
 // What the screen shows, and what each key does.
 import extra/term_ui as ui
 import extra/tui { Run, Style }
-import ./app { App }
+import ./app { App, Shot }
 import ./browser { Axis }
 import ./catalog { Catalog }
+import ./outline { Line, Outline }
+import ./report
+import ./selection { Mark }
+import ./tree { Tree }
 
 const muted = Style { dim: true }
+const warning = Style { color: :yellow, bold: true }
 
 // This runs again after every key, so change the state only inside a handler.
 pub fn show(edit app: App, studio: Catalog) {
+  ui.intercept_keys(_ => {
+    app.notice.clear()
+    false
+  })
+
+  settings_line(app)
   ui.row(height: :fill, () => {
     ui.column(width: :percent(36), () => {
       for axis in Axis.all { tree_panel(edit app, studio, axis) }
     })
 
-    ui.column(width: :fill, () => structure_panel(edit app, studio))
+    ui.column(width: :fill, () => {
+      structure_panel(edit app, studio)
+      asset_panel(app.shot.value)
+    })
   })
 
+  if ui.is_pressed(:char('d'), help: "detail") { app.next_lod(studio) }
+  if ui.is_pressed(:char('p'), help: "print") {
+    app.wants_print = true
+    ui.quit()
+  }
+
   if ui.is_pressed(:char('q'), help: "quit") { ui.quit() }
+  notice_line(app)
   ui.key_help()
+}
+
+fn settings_line(app: App) {
+  selection = app.shot.selection
+  ui.row(gap: 3, padding: (1, 0), () => {
+    ui.spacer()
+    ui.label("LOD {app.shot.lod}")
+    ui.label("{selection.count(:included)} included, {selection.count(:excluded)} excluded")
+  })
+}
+
+fn notice_line(app: App) {
+  if not app.notice.is_empty() { return ui.label(app.notice, style: Style { color: :cyan }) }
+  ui.label("Tab goes to the next panel. → opens a branch, and ← goes back.", style: muted)
+}
+
+// Returns the mark whose key was pressed.
+fn pressed_mark() -> Mark? {
+  if ui.is_pressed(:char('i'), help: "include") { return :included }
+  if ui.is_pressed(:char('x'), help: "exclude") { return :excluded }
+  if ui.is_pressed(:char('c'), help: "clear") { return :unmarked }
+  none
+}
+
+// Shows the mark that these structures share, or that they differ.
+fn mark_box(structures: [Size], marks: [Mark]) {
+  shared = structures.first().map(id => marks[id])
+  (text, style) = match shared {
+    none => ("   ", muted)
+    _ if structures.any(id => marks[id] != shared) => ("[~]", Style { color: :cyan })
+    some(:included) => ("[+]", Style { color: :green, bold: true })
+    some(:excluded) => ("[x]", Style { color: :red, bold: true })
+    some(:unmarked) => ("[ ]", muted)
+  }
+
+  ui.label(text, style: style, width: :fixed(3))
 }
 
 fn tree_panel(edit app: App, studio: Catalog, axis: Axis) {
   hierarchy = axis.tree(studio)
   listed = app.browser.listed_by_branch(studio, axis)
-  edit outline = app.browser.outline(axis)
-  lines = outline.lines(hierarchy)
-  at = lines.find_where(line => line.branch == outline.current) else panic("it's always visible")
+  lines = app.browser.outline(axis).lines(hierarchy)
 
   ui.panel(axis.title, height: :fill, () => {
-    moved_to = ui.list(axis.name, lines.size, at, row => {
-      line = lines[row]
-      branch = hierarchy.branches[line.branch]
-      count = listed[line.branch].size
-      arrow = if branch.children.is_empty() {
-        " "
-      } else if outline.is_open(line.branch) {
-        "▾"
-      } else {
-        "▸"
-      }
-
-      ui.row(gap: 1, () => {
-        ui.label(
-          "{" ".repeat(line.depth)}{arrow} {branch.name}",
-          style: Style { dim: count == 0 },
-          width: :fill,
-        )
-        ui.label("{count}", style: muted)
-      })
-    })
+    edit outline = app.browser.outline(axis)
+    at = lines.find_where(line => line.branch == outline.current) else panic("it's always visible")
+    moved_to = ui.list(axis.name, lines.size, at, row => ui.row(gap: 1, () => {
+      structures = listed[lines[row].branch]
+      title = branch_title(lines[row], outline, hierarchy)
+      mark_box(structures, app.shot.selection.marks)
+      ui.label(title, style: Style { dim: structures.is_empty() }, width: :fill)
+      ui.label("{structures.size}", style: muted)
+    }))
 
     outline.move_to(lines[moved_to])
     if ui.is_pressed(:right) or ui.is_pressed(:enter) { outline.descend(hierarchy) }
     if ui.is_pressed(:left) { outline.ascend(hierarchy) }
+    if pressed_mark() is some(mark) { app.mark_branch(studio, mark) }
   })
+}
+
+fn branch_title(line: Line, outline: Outline, hierarchy: Tree) -> Text {
+  branch = hierarchy.branches[line.branch]
+  indent = " ".repeat(line.depth)
+  if branch.children.is_empty() { return "{indent}  {branch.name}" }
+  "{indent}{if outline.is_open(line.branch) { "▾" } else { "▸" }} {branch.name}"
 }
 
 fn structure_panel(edit app: App, studio: Catalog) {
@@ -65,14 +116,29 @@ fn structure_panel(edit app: App, studio: Catalog) {
   ui.panel(title, height: :fill, () => {
     if listed.is_empty() { ui.label("No structures here.", style: muted) }
     app.cursor = ui.list("structures", listed.size, app.cursor, row => {
-      structure = studio.structures[listed[row]]
-      ui.styled_text(
-        [
-          Run { text: structure.name },
-          Run { text: "  {structure.synonyms.join(", ")}", style: muted },
-        ],
-        wraps: false,
-      )
+      structure_row(listed[row], studio, app.shot.value)
     })
+
+    if pressed_mark() is some(mark) and listed.get(app.cursor) is some(structure) {
+      app.mark_structure(studio, structure, mark)
+    }
+  })
+}
+
+fn structure_row(id: Size, studio: Catalog, shot: Shot) {
+  structure = studio.structures[id]
+  synonyms = Run { text: "  {structure.synonyms.join(", ")}", style: muted }
+  ui.row(gap: 1, () => {
+    mark_box([id], shot.selection.marks)
+    ui.styled_text([Run { text: structure.name }, synonyms], wraps: false, width: :fill)
+    if shot.plan.assets.missing.has(id) { ui.label("missing", style: warning) }
+  })
+}
+
+fn asset_panel(shot: Shot) {
+  missing = shot.plan.assets.missing.size
+  title = report.totals(shot.plan) + if missing > 0 { ", {missing} missing" } else { "" }
+  ui.panel(title, height: :fill, () => {
+    ui.scroll_list("assets", shot.report.size, row => ui.label(shot.report[row]))
   })
 }

@@ -4,15 +4,19 @@ import ./samples
 const down = "\x1b[B"
 const right = "\x1b[C"
 const left = "\x1b[D"
+const home = "\x1b[H"
+const back_tab = "\x1b[Z"
 
 // These start at the root of the tree that has the focus.
 const to_knee = "{down}{down}{down}{right}{down}{down}"
 const to_ligaments = "{down}{right}{down}"
+const to_nervous = "{down}{down}"
 
 type Desk { studio: Catalog, app: App, session: ui.Session }
 
 fn Desk.new(size: (Int, Int) = (80, 24)) -> Desk {
-  Desk { studio: samples.studio(), app: App.new(), session: ui.Session.new(size) }
+  studio = samples.studio()
+  Desk { app: App.new(studio), studio, session: ui.Session.new(size) }
 }
 
 // Returns the text on the screen after these keys.
@@ -26,6 +30,12 @@ fn Desk.press(edit self, keys: Str) -> Text {
 fn screen_after(keys: Str) -> Text {
   var desk = Desk.new()
   desk.press(keys)
+}
+
+fn report_after(keys: Str) -> Text {
+  var desk = Desk.new()
+  _ = desk.press(keys)
+  desk.app.shot.report.join("\n")
 }
 
 // Returns the words after `name` on its line, as far as the edge of its panel.
@@ -42,7 +52,7 @@ test "it starts with the whole catalog" {
 
 test "descending by region and then by system is the same as the other way round" {
   screen = screen_after("{to_knee}\t{to_ligaments}\t")
-  expect screen == screen_after("\t{to_ligaments}\x1b[Z{to_knee}\t\t")
+  expect screen == screen_after("\t{to_ligaments}{back_tab}{to_knee}\t\t")
   expect screen.contains("Knee × Ligaments")
     and screen.contains("Anterior cruciate ligament (left)")
   expect not screen.contains("Femur")
@@ -61,4 +71,53 @@ test "Left goes back up" {
 
 test "a region and a system may have nothing in common" {
   expect screen_after("{down}\t{to_ligaments}").contains("No structures here.")
+}
+
+test "including a branch marks what's on show, and lists its files" {
+  screen = screen_after("{to_knee}\t{to_ligaments}i")
+  expect screen.contains("Included 12 structures.") and screen.contains("12 included, 0 excluded")
+  expect screen.contains("[+]     Ligaments") and screen.contains("[~]  ▾ Skeletal")
+  expect screen.contains("2 files, 44,800 polygons, 2 missing")
+  expect screen.contains("knee_ligaments_l_lod0.glb")
+}
+
+test "what's reached by region and again by system is listed once" {
+  expect report_after("{to_knee}i{home}\t{to_ligaments}i") == report_after("{to_knee}i")
+}
+
+test "an excluded system stays out, whichever comes first" {
+  var desk = Desk.new()
+  screen = desk.press("\t{to_nervous}x{home}{back_tab}{to_knee}i")
+  expect screen.contains("Included 36 structures. Left 4 excluded, which c would clear.")
+
+  list = desk.app.shot.report.join("\n")
+  expect list == report_after("{to_knee}i{home}\t{to_nervous}x")
+  expect not list.contains("nerve") and not list.contains("popliteal_bundle")
+  expect list.contains("Popliteal vein (left): only in models with something excluded")
+}
+
+test "clearing a branch, or including one structure, lifts an exclusion" {
+  expect screen_after("xci").contains("77 included, 0 excluded")
+  expect screen_after("x\t\t{down}i").contains("1 included, 76 excluded")
+}
+
+test "excluding one structure breaks up the combined model that has it" {
+  list = report_after("{to_knee}\t{to_ligaments}i\tx")
+  expect not list.contains("knee_ligaments_l") and not list.contains("cruciates_l")
+  expect list.contains("posterior_cruciate_ligament_l") and list.contains("knee_ligaments_r")
+}
+
+test "a structure with no model is flagged once it's included" {
+  screen = screen_after("{to_knee}\t{to_ligaments}i\t\x1b[F")
+  expect beside(screen, "[+] Anterolateral ligament (right)") == "ALL missing"
+}
+
+test "marking where there's nothing changes nothing" {
+  expect screen_after("{down}\t{to_ligaments}i\ti").contains("0 included, 0 excluded")
+}
+
+test "d goes round the levels of detail" {
+  expect screen_after("\t\tid").contains("cranium_lod1.glb")
+  expect screen_after("\t\tidd").contains("LOD 2")
+  expect report_after("iddd") == report_after("i")
 }
