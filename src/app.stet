@@ -21,7 +21,8 @@ fn Shot.new(studio: Catalog, take selection: Selection, lod: Lod) -> Shot {
 }
 
 pub type App {
-  pub browser: Browser = Browser.new(),
+  pub browser: Browser,
+  pub is_typing: Bool = false,
   // A position among the structures that are on show.
   pub cursor: Size = 0,
   pub readonly shot: Frozen<Shot>,
@@ -33,7 +34,8 @@ pub type App {
 pub fn App.new(studio: Catalog) -> App {
   // A catalog with no models has no levels, and then any will do.
   finest = studio.lods().first() else 0
-  App { shot: Frozen.of(Shot.new(studio, Selection.new(studio.structures.size), finest)) }
+  shot = Shot.new(studio, Selection.new(studio.structures.size), finest)
+  App { browser: Browser.new(studio), shot: Frozen.of(shot) }
 }
 
 // Marks all the structures that are on show. Including them leaves any exclusions in place.

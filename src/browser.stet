@@ -1,6 +1,8 @@
-// Which structures are on show: those under both the current region and the current system.
+// Which structures are on show: those under both the current region and the current system, that
+// match the search.
 import ./catalog { Catalog, Structure }
 import ./outline { Outline }
+import ./search { Keywords, Query }
 import ./tree { Tree }
 
 pub table Axis | title: Str {
@@ -29,9 +31,28 @@ fn Axis.other(self) -> Axis {
   }
 }
 
-pub type Browser { regions: Outline = Outline.new(), systems: Outline = Outline.new() }
+pub type Browser {
+  regions: Outline = Outline.new(),
+  systems: Outline = Outline.new(),
+  pub readonly search_text: Text = "",
+  query: Query = Query.new(""),
+  keywords: Frozen<List<Keywords>>,
+}
 
-pub fn Browser.new() -> Browser { Browser {} }
+pub fn Browser.new(studio: Catalog) -> Browser {
+  Browser { keywords: Frozen.of(studio.structures.map(each => Keywords.new(each, studio))) }
+}
+
+// A new search covers the whole catalog, and she can then descend to narrow it.
+pub fn Browser.search_for(edit self, text: Str) {
+  @search_text = text
+  @query = Query.new(text)
+  if text.is_empty() { return }
+  for axis in Axis.all { @outline(axis).move_to_root() }
+}
+
+// Whether a structure passes the filters that apply in every branch.
+fn Browser.passes_filters(self, id: Size) -> Bool { @query.matches(@keywords.value[id]) }
 
 pub fn Browser.outline(self, axis: Axis) -> edit Outline {
   match axis {
@@ -44,7 +65,7 @@ pub fn Browser.outline(self, axis: Axis) -> edit Outline {
 pub fn Browser.listed(self, studio: Catalog) -> List<Size> {
   var listed = List<Size>()
   for id, structure in studio.structures {
-    if Axis.all.all(axis => @is_within(axis, structure)) { listed.push(id) }
+    if Axis.all.all(axis => @is_within(axis, structure)) and @passes_filters(id) { listed.push(id) }
   }
 
   listed
@@ -54,7 +75,7 @@ pub fn Browser.listed(self, studio: Catalog) -> List<Size> {
 pub fn Browser.listed_by_branch(self, studio: Catalog, axis: Axis) -> List<List<Size>> {
   var listed = List.filled(axis.tree(studio).branches.size, List<Size>())
   for id, structure in studio.structures {
-    if not @is_within(axis.other(), structure) { continue }
+    if not @is_within(axis.other(), structure) or not @passes_filters(id) { continue }
     for branch in axis.branches_of(structure) { listed[branch].push(id) }
   }
 
@@ -63,7 +84,8 @@ pub fn Browser.listed_by_branch(self, studio: Catalog, axis: Axis) -> List<List<
 
 // Says what's on show, as in "Knee × Ligaments".
 pub fn Browser.describe(self, studio: Catalog) -> Text {
-  Axis.all.map(axis => axis.tree(studio).branches[@outline(axis).current].name).join(" × ")
+  names = Axis.all.map(axis => axis.tree(studio).branches[@outline(axis).current].name)
+  names.join(" × ") + if @search_text.is_empty() { "" } else { " × \"{@search_text}\"" }
 }
 
 fn Browser.is_within(self, axis: Axis, structure: Structure) -> Bool {

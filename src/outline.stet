@@ -28,6 +28,8 @@ pub fn Outline.lines(self, hierarchy: Tree) -> List<Line> {
 
 pub fn Outline.move_to(edit self, line: Line) { @current = line.branch }
 
+pub fn Outline.move_to_root(edit self) { @current = tree.root }
+
 // Opens the current branch, and moves to the first one inside it.
 pub fn Outline.descend(edit self, hierarchy: Tree) {
   child = hierarchy.branches[@current].children.first() else return

@@ -19,7 +19,7 @@ pub fn show(edit app: App, studio: Catalog) {
     false
   })
 
-  settings_line(app)
+  settings_line(edit app)
   ui.row(height: :fill, () => {
     ui.column(width: :percent(36), () => {
       for axis in Axis.all { tree_panel(edit app, studio, axis) }
@@ -39,19 +39,58 @@ pub fn show(edit app: App, studio: Catalog) {
 
   if ui.is_pressed(:char('q'), help: "quit") { ui.quit() }
   notice_line(app)
-  ui.key_help()
+  if app.is_typing { ui.label("") } else { ui.key_help() }
 }
 
-fn settings_line(app: App) {
-  selection = app.shot.selection
+fn settings_line(edit app: App) {
+  included = app.shot.selection.count(:included)
+  excluded = app.shot.selection.count(:excluded)
   ui.row(gap: 3, padding: (1, 0), () => {
-    ui.spacer()
+    if app.is_typing { search_input(edit app) } else { search_label(edit app) }
     ui.label("LOD {app.shot.lod}")
-    ui.label("{selection.count(:included)} included, {selection.count(:excluded)} excluded")
+    ui.label("{included} included, {excluded} excluded")
   })
 }
 
+fn search_label(edit app: App) {
+  text = app.browser.search_text
+  if text.is_empty() {
+    ui.label("/ to search", style: muted, width: :fill)
+  } else {
+    ui.label("/ {text}  (Esc clears)", width: :fill)
+  }
+
+  if ui.is_pressed(:escape) { app.browser.search_for("") }
+  if ui.is_pressed(:char('/')) {
+    app.is_typing = true
+    ui.focus("search")
+  }
+}
+
+// The input exists only while she types, so that Tab never lands where i and x would be letters.
+fn search_input(edit app: App) {
+  var typed = copy app.browser.search_text, is_done = false
+  ui.row(width: :fill, gap: 1, () => {
+    ui.label("/")
+    is_done = ui.text_input("search", edit typed, placeholder: "name, synonym or branch")
+  })
+
+  is_canceled = ui.is_pressed(:escape)
+  if is_canceled { typed.clear() }
+  if typed != app.browser.search_text { app.browser.search_for(typed) }
+  if is_done or ui.is_pressed(:down) { ui.focus("structures") }
+
+  // The focus only arrives after the input is first drawn, so wait for it to come and go.
+  has_focus = ui.has_focus("search")
+  has_lost_focus = ui.has_changed("search focus", "{has_focus}") and not has_focus
+  if is_canceled or has_lost_focus { app.is_typing = false }
+}
+
 fn notice_line(app: App) {
+  if app.is_typing {
+    return ui.label("Enter goes to what's found. Esc clears the search.", style: muted)
+  }
+
   if not app.notice.is_empty() { return ui.label(app.notice, style: Style { color: :cyan }) }
   ui.label("Tab goes to the next panel. → opens a branch, and ← goes back.", style: muted)
 }

@@ -4,6 +4,7 @@ import ./samples
 const down = "\x1b[B"
 const right = "\x1b[C"
 const left = "\x1b[D"
+const escape = "\x1b"
 const home = "\x1b[H"
 const back_tab = "\x1b[Z"
 
@@ -120,4 +121,27 @@ test "d goes round the levels of detail" {
   expect screen_after("\t\tid").contains("cranium_lod1.glb")
   expect screen_after("\t\tidd").contains("LOD 2")
   expect report_after("iddd") == report_after("i")
+}
+
+test "a search covers the whole catalog, and its letters aren't commands" {
+  var desk = Desk.new()
+  screen = desk.press("{down}/quad fix\x7f\x7f\x7fleft")
+  expect screen.contains("Vastus medialis (left)") and screen.contains("0 included, 0 excluded")
+  expect beside(screen, "▾ Whole body") == "4" and not desk.session.has_quit()
+}
+
+test "Enter or Down goes to what's found, where she marks one structure" {
+  expect report_after("/kneecap{each("\r", down)}{down}i")
+    .contains("Patella (right)\nTotal: 1 file")
+}
+
+test "a tree marks all that's found, and nothing else" {
+  expect screen_after("/cruciate{each("\t", "\r{back_tab}")}i").contains("4 included, 0 excluded")
+}
+
+test "Esc clears the search, while she's typing or after, and keeps her marks" {
+  var desk = Desk.new()
+  _ = desk.press("\t\ti/acl{each("", "\r")}{escape}")
+  screen = desk.press("{down}i")
+  expect beside(screen, "▾ Whole body") == "77" and screen.contains("2 included")
 }

@@ -1,0 +1,26 @@
+import ./samples
+
+fn found(typed: Str) -> List<Text> {
+  studio = samples.studio()
+  query = Query.new(typed)
+  studio.structures.filter(each => query.matches(Keywords.new(each, studio))).map(each => each.name)
+}
+
+test "a structure is found by a synonym" {
+  expect found("kneecap") == ["Patella (left)", "Patella (right)"]
+  expect found("left ACL") == ["Anterior cruciate ligament (left)"]
+}
+
+test "words may be partial, in any order, and in any case or accents" {
+  expect found("RIGHT fémur") == ["Femur (right)"]
+  expect found("cruc post (left)") == ["Posterior cruciate ligament (left)"]
+}
+
+test "a structure is found by its region and system, but not by the roots that all share" {
+  expect found("knee veins left") == ["Popliteal vein (left)", "Great saphenous vein (left)"]
+  expect found("all") == ["Anterolateral ligament (left)", "Anterolateral ligament (right)"]
+}
+
+test "the middle of a word isn't a match" { expect found("ear").is_empty() }
+
+test "a blank search finds everything" { expect found(each("", "  ")).size == 77 }
