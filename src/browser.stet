@@ -1,6 +1,6 @@
 // Which structures are on show: those under both the current region and the current system, that
-// match the search.
-import ./catalog { Catalog, Structure }
+// match the search and are on the chosen side.
+import ./catalog { Catalog, Side, Structure }
 import ./outline { Outline }
 import ./search { Keywords, Query }
 import ./tree { Tree }
@@ -34,6 +34,8 @@ fn Axis.other(self) -> Axis {
 pub type Browser {
   regions: Outline = Outline.new(),
   systems: Outline = Outline.new(),
+  // If this is none, both sides are on show.
+  pub readonly side: Side? = none,
   pub readonly search_text: Text = "",
   query: Query = Query.new(""),
   keywords: Frozen<List<Keywords>>,
@@ -51,8 +53,20 @@ pub fn Browser.search_for(edit self, text: Str) {
   for axis in Axis.all { @outline(axis).move_to_root() }
 }
 
-// Whether a structure passes the filters that apply in every branch.
-fn Browser.passes_filters(self, id: Size) -> Bool { @query.matches(@keywords.value[id]) }
+pub fn Browser.next_side(edit self) {
+  @side = match @side {
+    none => :left
+    some(:left) => :right
+    some(:right) => none
+  }
+}
+
+// Whether a structure passes the filters that apply in every branch. One that isn't paired, such as
+// the sacrum, belongs to either side.
+fn Browser.passes_filters(self, id: Size, structure: Structure) -> Bool {
+  is_on_side = @side is none or structure.side is none or structure.side == @side
+  is_on_side and @query.matches(@keywords.value[id])
+}
 
 pub fn Browser.outline(self, axis: Axis) -> edit Outline {
   match axis {
@@ -65,7 +79,9 @@ pub fn Browser.outline(self, axis: Axis) -> edit Outline {
 pub fn Browser.listed(self, studio: Catalog) -> List<Size> {
   var listed = List<Size>()
   for id, structure in studio.structures {
-    if Axis.all.all(axis => @is_within(axis, structure)) and @passes_filters(id) { listed.push(id) }
+    if Axis.all.all(axis => @is_within(axis, structure)) and @passes_filters(id, structure) {
+      listed.push(id)
+    }
   }
 
   listed
@@ -75,7 +91,7 @@ pub fn Browser.listed(self, studio: Catalog) -> List<Size> {
 pub fn Browser.listed_by_branch(self, studio: Catalog, axis: Axis) -> List<List<Size>> {
   var listed = List.filled(axis.tree(studio).branches.size, List<Size>())
   for id, structure in studio.structures {
-    if not @is_within(axis.other(), structure) or not @passes_filters(id) { continue }
+    if not @is_within(axis.other(), structure) or not @passes_filters(id, structure) { continue }
     for branch in axis.branches_of(structure) { listed[branch].push(id) }
   }
 
@@ -84,8 +100,10 @@ pub fn Browser.listed_by_branch(self, studio: Catalog, axis: Axis) -> List<List<
 
 // Says what's on show, as in "Knee × Ligaments".
 pub fn Browser.describe(self, studio: Catalog) -> Text {
-  names = Axis.all.map(axis => axis.tree(studio).branches[@outline(axis).current].name)
-  names.join(" × ") + if @search_text.is_empty() { "" } else { " × \"{@search_text}\"" }
+  var terms = Axis.all.map(axis => axis.tree(studio).branches[@outline(axis).current].name)
+  if @side is some(side) { terms.push(side.name) }
+  if not @search_text.is_empty() { terms.push("\"{@search_text}\"") }
+  terms.join(" × ")
 }
 
 fn Browser.is_within(self, axis: Axis, structure: Structure) -> Bool {

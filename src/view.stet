@@ -31,6 +31,7 @@ pub fn show(edit app: App, studio: Catalog) {
     })
   })
 
+  if ui.is_pressed(:char('s'), help: "side") { app.browser.next_side() }
   if ui.is_pressed(:char('d'), help: "detail") { app.next_lod(studio) }
   if ui.is_pressed(:char('p'), help: "print") {
     app.wants_print = true
@@ -47,6 +48,7 @@ fn settings_line(edit app: App) {
   excluded = app.shot.selection.count(:excluded)
   ui.row(gap: 3, padding: (1, 0), () => {
     if app.is_typing { search_input(edit app) } else { search_label(edit app) }
+    ui.label(if app.browser.side is some(side) { "{side.name} side" } else { "both sides" })
     ui.label("LOD {app.shot.lod}")
     ui.label("{included} included, {excluded} excluded")
   })

@@ -145,3 +145,12 @@ test "Esc clears the search, while she's typing or after, and keeps her marks" {
   screen = desk.press("{down}i")
   expect beside(screen, "▾ Whole body") == "77" and screen.contains("2 included")
 }
+
+test "s shows one side, with the structures that have none, and only those are marked" {
+  list = report_after("si")
+  expect list.contains("Femur (left)") and list.contains("Sacrum")
+  expect not list.contains("Femur (right)") and screen_after("si").contains("43 included")
+  expect screen_after("ss").contains("Atrium (right)") and screen_after("sss") == screen_after("")
+}
+
+test "changing sides keeps her marks" { expect report_after("sis") == report_after("si") }
