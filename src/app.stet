@@ -26,8 +26,11 @@ pub type App {
   // A position among the structures that are on show.
   pub cursor: Size = 0,
   pub readonly shot: Frozen<Shot>,
+  // The selections before this one, oldest first.
+  history: List<Frozen<Selection>> = [],
   // Says what the last key did.
   pub notice: Text = "",
+  pub is_confirming_quit: Bool = false,
   pub wants_print: Bool = false,
 }
 
@@ -48,7 +51,7 @@ pub fn App.mark_branch(edit self, studio: Catalog, mark: Mark) {
   count = (listed.size - kept).with_noun("structure", "structures")
   @notice = "{past_tense(mark)} {count}."
   if kept > 0 { @notice.add(" Left {kept} excluded, which c would clear.") }
-  @change_shot(studio, next, @shot.lod)
+  @change_selection(studio, next)
 }
 
 // Marks one structure, even if it was excluded.
@@ -56,7 +59,7 @@ pub fn App.mark_structure(edit self, studio: Catalog, structure: Size, mark: Mar
   var next = @shot.selection
   next.set([structure], mark)
   @notice = "{past_tense(mark)} {studio.structures[structure].name}."
-  @change_shot(studio, next, @shot.lod)
+  @change_selection(studio, next)
 }
 
 // Goes to the next coarser level of detail, or from the coarsest to the finest.
@@ -64,6 +67,24 @@ pub fn App.next_lod(edit self, studio: Catalog) {
   lods = studio.lods()
   next = lods.first_where(lod => lod > @shot.lod) else lods.first() else return
   @change_shot(studio, @shot.selection, next)
+}
+
+pub fn App.undo(edit self, studio: Catalog) {
+  earlier = @history.pop() else {
+    @notice = "There's nothing to undo."
+    return
+  }
+
+  @notice = "Undid the last change to the selection."
+  @change_shot(studio, earlier.value, @shot.lod)
+}
+
+pub fn App.has_marks(self) -> Bool { @shot.selection.marks.any(mark => mark is not :unmarked) }
+
+fn App.change_selection(edit self, studio: Catalog, take next: Selection) {
+  if next == @shot.selection { return }
+  @history.push(Frozen.of(@shot.selection))
+  @change_shot(studio, next, @shot.lod)
 }
 
 fn App.change_shot(edit self, studio: Catalog, take selection: Selection, lod: Lod) {

@@ -33,14 +33,35 @@ pub fn show(edit app: App, studio: Catalog) {
 
   if ui.is_pressed(:char('s'), help: "side") { app.browser.next_side() }
   if ui.is_pressed(:char('d'), help: "detail") { app.next_lod(studio) }
+  if ui.is_pressed(:char('u'), help: "undo") { app.undo(studio) }
+  print_key(edit app)
+  if ui.is_pressed(:char('q'), help: "quit") {
+    if app.has_marks() { app.is_confirming_quit = true } else { ui.quit() }
+  }
+
+  notice_line(app)
+  if app.is_typing { ui.label("") } else { ui.key_help() }
+  if app.is_confirming_quit { quit_dialog(edit app) }
+}
+
+fn print_key(edit app: App) {
   if ui.is_pressed(:char('p'), help: "print") {
     app.wants_print = true
     ui.quit()
   }
+}
 
-  if ui.is_pressed(:char('q'), help: "quit") { ui.quit() }
-  notice_line(app)
-  if app.is_typing { ui.label("") } else { ui.key_help() }
+fn quit_dialog(edit app: App) {
+  ui.dialog("quit", "Quit without printing?", () => {
+    ui.text("Your selection isn't saved.")
+    if ui.is_pressed(:char('y'), help: "quit") { ui.quit() }
+    print_key(edit app)
+    if ui.is_pressed(:escape, help: "go back") or ui.is_pressed(:char('n')) {
+      app.is_confirming_quit = false
+    }
+
+    ui.key_help()
+  })
 }
 
 fn settings_line(edit app: App) {

@@ -154,3 +154,71 @@ test "s shows one side, with the structures that have none, and only those are m
 }
 
 test "changing sides keeps her marks" { expect report_after("sis") == report_after("si") }
+
+test "u undoes changes to the selection one at a time, and skips keys that changed nothing" {
+  expect report_after("{to_knee}i{home}xxu") == report_after("{to_knee}i")
+  expect screen_after("{to_knee}i{home}xxuu").contains("0 included, 0 excluded")
+  expect screen_after("iuu").contains("There's nothing to undo.")
+}
+
+test "q asks before it loses a selection" {
+  (keys, has_quit, prints) = each(
+    ("q", true, false),
+    ("iq", false, false),
+    ("iqn", false, false),
+    ("iqy", true, false),
+    ("iqp", true, true),
+  )
+
+  var desk = Desk.new()
+  _ = desk.press(keys)
+  expect desk.session.has_quit() == has_quit and desk.app.wants_print == prints
+}
+
+const any_keys: List<Text> = [
+  "i",
+  "x",
+  "c",
+  "s",
+  "d",
+  "u",
+  "/",
+  "l",
+  "q",
+  "n",
+  "\t",
+  "\r",
+  down,
+  right,
+  left,
+  home,
+  escape,
+]
+
+// This judges the printed words, so it also covers the code between the proofs and the page.
+test "whatever she presses, on any screen, the printed list keeps the rules" (
+  choices: [u8; 40],
+  columns: u8,
+  rows: u8,
+) {
+  var desk = Desk.new((columns / 2, rows / 8))
+  _ = desk.press(choices.map(choice => any_keys[choice % any_keys.size]).join(""))
+
+  report = desk.app.shot.report
+  files = desk.studio.models.filter(model => report.any(line => line.starts_with("{model.file} ")))
+  total = files.sum(model => Int(model.polygons))
+  expect report.any(
+    line => line.starts_with("Total: ") and line.ends_with(" {total.with_commas()} polygons")
+  )
+
+  for id, mark in desk.app.shot.selection.marks {
+    copies = files.count(model => model.structures.has(id))
+    prefix = "  {desk.studio.structures[id].name}: "
+    missing = report.count(line => line.starts_with(prefix) and not line.contains(": in "))
+    match mark {
+      :included => expect copies + missing == 1
+      :excluded => expect copies + missing == 0
+      :unmarked => expect copies <= 1 and missing == 0
+    }
+  }
+}
