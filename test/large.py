@@ -1,0 +1,125 @@
+#!/usr/bin/env python3
+"""Runs the built program, PROGRAM, on large catalogs, and checks the list that it prints to a file."""
+import collections
+import csv
+import fcntl
+import itertools
+import os
+import pty
+import random
+import struct
+import termios
+import time
+
+CUT_SHORT = "too many ways to try them all"
+
+
+def prefixes(path):
+    return [path[:size] for size in range(len(path) + 1)]
+
+
+def make_structures():
+    """Returns 4,800 pairs, as (name, region, system), in 60 regions and 20 systems."""
+    regions = list(itertools.product("ABCDE", "abc", "1234"))
+    systems = list(itertools.product("PQRSTUVWXY", "pq"))
+    places = itertools.product(regions, systems, range(4))
+    return [(f"Part {number}", region, system) for number, (region, system, _) in enumerate(places)]
+
+
+def branch_models(structures, rng):
+    """Returns combined models as a studio makes them: one side of a region, a system or both."""
+    branches = collections.defaultdict(list)
+    for name, region, system in structures:
+        for key in itertools.product(prefixes(region), prefixes(system), ["left", "right"]):
+            branches[key].append(f"{name} ({key[2]})")
+    return [names for names in branches.values() if len(names) < 2000 and rng.random() < 0.3]
+
+
+def tangled_models(structures, rng):
+    """Returns combined models that overlap at random, which no search could finish."""
+    names = [f"{name} (left)" for name, _, _ in structures]
+    return [rng.sample(names, rng.randint(2, 12)) for _ in range(3000)]
+
+
+def hub_models(structures, _rng):
+    """Returns combined models that all share one structure, which makes the search deepest."""
+    names = [f"{name} (left)" for name, _, _ in structures[-4000:]]
+    return [[names[0], name] for name in names[1:]]
+
+
+def write_catalog(folder, structures, contents, rng):
+    """Returns each file's polygons and structures."""
+    os.mkdir(folder)
+    with open(f"{folder}/structures.csv", "w") as out:
+        out.write("name,paired,region,system,synonyms\n")
+        for name, region, system in structures:
+            out.write(f"{name},yes,{'/'.join(region)},{'/'.join(system)},\n")
+
+    models = {}
+    with open(f"{folder}/models.csv", "w") as out:
+        rows = csv.writer(out)
+        rows.writerow(["file", "lod", "polygons", "contains"])
+        for (number, names), lod in itertools.product(enumerate(contents), range(3)):
+            file, polygons = f"m{number}_{lod}.glb", len(names) * rng.randint(4000, 8000) >> lod
+            models[file] = (polygons, names)
+            rows.writerow([file, lod, polygons, "; ".join(names)])
+    return models
+
+
+def run_picker(folder, keys):
+    """Types the keys once the screen is up, and returns what went to standard output."""
+    child, terminal = pty.fork()
+    if child == 0:
+        fcntl.ioctl(0, termios.TIOCSWINSZ, struct.pack("HHHH", 24, 80, 0, 0))
+        os.dup2(os.open("list.txt", os.O_WRONLY | os.O_CREAT | os.O_TRUNC, 0o644), 1)
+        os.execv(os.environ["PROGRAM"], ["picker", folder])
+
+    screen = b""
+    while b"Whole body" not in screen:
+        screen += os.read(terminal, 65536)
+    os.write(terminal, keys.encode())
+    try:
+        while os.read(terminal, 65536):
+            pass
+    except OSError:  # Linux reports the end of a terminal this way.
+        pass
+
+    assert os.waitpid(child, 0)[1] == 0
+    with open("list.txt") as printed:
+        return printed.read()
+
+
+def check(printed, models, included, excluded):
+    lines = printed.splitlines()
+    end = next(at for at, line in enumerate(lines) if line.startswith("Total: "))
+    files = [line.split()[0] for line in lines[1:end]]
+    covered = [name for file in files for name in models[file][1]]
+    missing = {line.split(":")[0].strip() for line in lines[end:] if line.startswith("  Part")}
+
+    assert len(covered) == len(set(covered)), "a structure is doubled"
+    assert not excluded & set(covered), "an excluded structure is in a file"
+    assert missing == included - set(covered), "the missing structures are wrong"
+    assert lines[end].endswith(f" {sum(models[file][0] for file in files):,} polygons")
+
+
+def main():
+    rng = random.Random(1)
+    structures = make_structures()
+    systems = {
+        f"{name} ({side})": system for name, _, system in structures for side in ["left", "right"]
+    }
+    singles = [[name] for name in systems if rng.random() < 0.9]
+    first_system = {name for name, system in systems.items() if system[0] == "P"}
+
+    for make_combined in [branch_models, tangled_models, hub_models]:
+        folder = make_combined.__name__
+        models = write_catalog(folder, structures, singles + make_combined(structures, rng), rng)
+        for keys, excluded in [("ip", set()), ("i\t\x1b[Bxp", first_system)]:
+            started = time.monotonic()
+            printed = run_picker(folder, keys)
+            print(f"{folder}: {len(models)} models, {time.monotonic() - started:.2f} s")
+            check(printed, models, set(systems) - excluded, excluded)
+            assert (CUT_SHORT in printed) == (make_combined is tangled_models)
+
+
+main()
