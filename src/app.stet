@@ -25,6 +25,8 @@ pub type App {
   pub is_typing: Bool = false,
   // A position among the structures that are on show.
   pub cursor: Size = 0,
+  // How far the preview of the report is scrolled to the right.
+  pub preview_column: Size = 0,
   pub readonly shot: Frozen<Shot>,
   // The selections before this one, oldest first.
   history: List<Frozen<Selection>> = [],
@@ -50,7 +52,10 @@ pub fn App.mark_branch(edit self, studio: Catalog, mark: Mark) {
   kept = listed.count(id => next.marks[id] != mark)
   count = (listed.size - kept).with_noun("structure", "structures")
   @notice = "{past_tense(mark)} {count}."
-  if kept > 0 { @notice.add(" Left {kept} excluded, which c would clear.") }
+  if kept > 0 {
+    @notice.add(" Still excluded: {kept}. Press c to clear them.")
+  }
+
   @change_selection(studio, next)
 }
 

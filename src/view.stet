@@ -11,6 +11,7 @@ import ./tree { Tree }
 
 const muted = Style { dim: true }
 const warning = Style { color: :yellow, bold: true }
+const sideways_step = 20
 
 // This runs again after every key, so change the state only inside a handler.
 pub fn show(edit app: App, studio: Catalog) {
@@ -27,7 +28,7 @@ pub fn show(edit app: App, studio: Catalog) {
 
     ui.column(width: :fill, () => {
       structure_panel(edit app, studio)
-      asset_panel(app.shot.value)
+      asset_panel(app.shot.value, edit app.preview_column)
     })
   })
 
@@ -85,6 +86,7 @@ fn search_label(edit app: App) {
 
   if ui.is_pressed(:escape) { app.browser.search_for("") }
   if ui.is_pressed(:char('/')) {
+    app.browser.search_for("")
     app.is_typing = true
     ui.focus("search")
   }
@@ -197,10 +199,20 @@ fn structure_row(id: Size, studio: Catalog, shot: Shot) {
   })
 }
 
-fn asset_panel(shot: Shot) {
+fn asset_panel(shot: Shot, edit column: Size) {
   missing = shot.plan.assets.missing.size
   title = report.totals(shot.plan) + if missing > 0 { ", {missing} missing" } else { "" }
+  if ui.has_changed("totals", title) { column = 0 }
+
   ui.panel(title, height: :fill, () => {
-    ui.scroll_list("assets", shot.report.size, row => ui.label(shot.report[row]))
+    ui.scroll_list(
+      "assets",
+      shot.report.size,
+      row => ui.label(shot.report[row], first_column: column),
+    )
+    if ui.is_pressed(:left) { column = max(column - sideways_step, 0) }
+    if ui.is_pressed(:right) and shot.report.any(line => line.size > column + sideways_step) {
+      column += sideways_step
+    }
   })
 }

@@ -89,7 +89,7 @@ test "what's reached by region and again by system is listed once" {
 test "an excluded system stays out, whichever comes first" {
   var desk = Desk.new()
   screen = desk.press("\t{to_nervous}x{home}{back_tab}{to_knee}i")
-  expect screen.contains("Included 36 structures. Left 4 excluded, which c would clear.")
+  expect screen.contains("Included 36 structures. Still excluded: 4. Press c to clear them.")
 
   list = desk.app.shot.report.join("\n")
   expect list == report_after("{to_knee}i{home}\t{to_nervous}x")
@@ -221,4 +221,15 @@ test "whatever she presses, on any screen, the printed list keeps the rules" (
       :unmarked => expect copies <= 1 and missing == 0
     }
   }
+}
+
+test "/ starts a new search" {
+  expect screen_after("/acl\r/kneecap").contains("Patella (left)")
+}
+
+test "the preview scrolls sideways, to show what a file contains" {
+  keys = "/acl\ri\t"
+  expect not screen_after(keys).contains("5,200  Anterior cruciate")
+  expect screen_after("{keys}{right}{right}").contains("5,200  Anterior cruciate")
+  expect screen_after("{keys}{right}{left}{left}") == screen_after(keys)
 }
