@@ -14,3 +14,14 @@
 5. Every file on my list has something that I included.
 6. The total is the polygons of the listed files, each counted once.
 7. Including a branch never brings back something that I excluded.
+
+## Other rules
+- A structure that isn't paired is on show, and so is marked with its branch, whichever side is chosen.
+- A search matches the beginnings of words, in any order, whatever their case and accents. Every word has to match.
+- Typing a search moves both trees to their roots, so that it covers the whole catalog.
+- Branches and structures are in the catalog's order, and the printed files are in order of name.
+- It starts at the finest level of detail. Changing the level isn't a step that u undoes.
+- The selection isn't saved, so q asks first if anything is marked. Ctrl-C quits at once and prints nothing.
+- Names in the catalog are compared without regard to case, but file names are compared exactly.
+- A catalog is refused if it lists a structure or a file twice, if a model names an unknown structure, a pair without its side or one structure twice, or if a name has a control character.
+- It exits with 0 even if structures are missing, 2 for a bad catalog or command line, 1 if it can't use the terminal or print, and 130 after Ctrl-C.
