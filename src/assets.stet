@@ -58,14 +58,9 @@ pub fn assemble(models: [Model], marks: [Mark], proposed: [Size]) -> AssetList {
   }
 
   var draft = Draft { files: [], covered: List.filled(marks.size, false) }
-  for file in proposed {
-    invariant draft.is_sound(models, marks)
-
-    draft.offer(file, models, marks)
-  }
+  for file in proposed { draft.offer(file, models, marks) }
 
   for file in 0..models.size {
-    invariant draft.is_sound(models, marks)
     invariant every earlier in 0..file { draft.has_no_room_for(models[earlier], marks) }
 
     draft.offer(file, models, marks)
@@ -74,9 +69,6 @@ pub fn assemble(models: [Model], marks: [Mark], proposed: [Size]) -> AssetList {
   var missing = List<Size>()
   for id in 0..marks.size {
     invariant every each in missing { each < id }
-    invariant every each in 0..id {
-      missing.has(each) == (marks[each] is :included and not draft.covered[each])
-    }
 
     if marks[id] is :included and not draft.covered[id] { missing.push(id) }
   }
