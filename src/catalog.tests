@@ -1,9 +1,5 @@
-import ./samples
+import ./samples { from_rows }
 import ./sheet { Mistake }
-
-fn from_rows(structures: Str, models: Str) -> Catalog {
-  parse("name,paired,region,system,synonyms\n{structures}", "file,lod,polygons,contains\n{models}")
-}
 
 fn with_structures(rows: Str) -> Catalog { from_rows(rows, "") }
 

@@ -64,3 +64,39 @@ test "a file that's missing from the catalog is named" {
   _ = Fs.files.swap_remove("studio/models.csv")
   expect main() == 2 and Log.lines == ["picker: studio/models.csv: no such file or folder"]
 }
+
+test "a bad command line exits with 2" {
+  Env.arguments = each([], ["studio", "more"], ["--what"])
+  expect main() == 2 and Stdout.out.is_empty()
+}
+
+test "it exits with 0 even if structures are missing" {
+  run_as_written()
+  Stdin.after(1s, "/anterolateral left\rip")
+  expect main() == 0
+  expect Stdout.out.ends_with("Missing (1):\n  Anterolateral ligament (left): no model\n")
+}
+
+test "quitting with a selection prints no list" {
+  run_as_written()
+  Stdin.after(1s, "\t\tiqy")
+  expect main() == 0 and not Stdout.out.ends_with("polygons\n")
+}
+
+// Takes whatever is drawn on the screen, but has no room for the list.
+type FullOutput {}
+
+FullOutput is Stdout {
+  fn write_unbuffered(self, bytes: [u8], _more_ms: Int) -> Stdout.write_unbuffered {
+    if bytes.ends_with("polygons\n") { :failed(:full) } else { :done }
+  }
+
+  forward write, flush
+}
+
+test "it exits with 1 if the list can't be printed" {
+  run_as_written()
+  Stdin.after(1s, "\t\tip")
+  with Stdout = FullOutput {} { expect main() == 1 }
+  expect Log.lines.any(line => line.contains("can't print the list"))
+}

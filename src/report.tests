@@ -1,10 +1,9 @@
+import ./samples
+
 // Returns the report on a catalog whose structures are named A, B, C and so on.
 fn printed(models: Str, marks: [Mark], max_steps: Int = 1000) -> Text {
   structures = "ABCDEF".char_list()[..marks.size].map(name => "{name},no,Leg,Bones,").join("\n")
-  studio = catalog.parse(
-    "name,paired,region,system,synonyms\n{structures}",
-    "file,lod,polygons,contains\n{models}",
-  )
+  studio = samples.from_rows(structures, models)
   lines(studio, marks, 0, planner.plan(studio.models, marks, 0, max_steps)).join("\n")
 }
 

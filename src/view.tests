@@ -1,4 +1,4 @@
-// A Session runs the view with no terminal, on the sample catalog.
+// A Session runs the view with no terminal, on the sample catalog unless a test has its own.
 import ./samples
 
 const down = "\x1b[B"
@@ -15,8 +15,9 @@ const to_nervous = "{down}{down}"
 
 type Desk { studio: Catalog, app: App, session: ui.Session }
 
-fn Desk.new(size: (Int, Int) = (80, 24)) -> Desk {
-  studio = samples.studio()
+fn Desk.new(size: (Int, Int) = (80, 24)) -> Desk { Desk.with_catalog(samples.studio(), size) }
+
+fn Desk.with_catalog(take studio: Catalog, size: (Int, Int) = (80, 24)) -> Desk {
   Desk { app: App.new(studio), studio, session: ui.Session.new(size) }
 }
 
@@ -123,6 +124,51 @@ test "d goes round the levels of detail" {
   expect report_after("iddd") == report_after("i")
 }
 
+test "marking, clearing and undoing keep the level of detail" {
+  keys = each("d\t\ti", "\t\tid{down}x", "di", "idxci", "\t\ti{down}idu", "idxu")
+  expect screen_after(keys).contains("   LOD 1   ")
+  expect report_after(keys).contains("cranium_lod1.glb")
+}
+
+test "it starts at the catalog's finest level of detail, and d visits only the catalog's levels" {
+  var desk = Desk.with_catalog(
+    samples.from_rows("Sacrum,no,Pelvis,Bones,", "far.glb,4,10,Sacrum\nnear.glb,1,90,Sacrum")
+  )
+
+  for (keys, lod, file) in [("i", 1, "near.glb"), ("d", 4, "far.glb"), ("d", 1, "near.glb")] {
+    screen = desk.press(keys)
+    expect screen.contains("   LOD {lod}   ") and screen.contains(file)
+    expect not screen.contains("Not at LOD")
+  }
+}
+
+test "a catalog with no models, or with nothing at all, can be browsed" {
+  (structures, title) = each(("Sacrum,no,Pelvis,Bones,", "polygons, 1 missing"), ("", "polygons ─"))
+  var desk = Desk.with_catalog(samples.from_rows(structures, ""))
+  expect desk.press("id{right}{down}\t\ti").contains("0 files, 0 {title}")
+}
+
+test "a new search moves both trees to their roots, and clearing one moves neither" {
+  expect screen_after("{to_knee}\t{to_ligaments}/brain")
+    .contains(`Whole body × All systems × "brain"`)
+  expect screen_after("/left\t{to_knee}\t{to_ligaments}{escape}").contains("Knee × Ligaments ─")
+}
+
+test "the cursor goes back to the first structure when others are put on show" {
+  (keys, first) = each(
+    ("\t\t{to_knee}\t\t", "Femur (left)"),
+    ("{back_tab}{to_ligaments}\t", "Anterior cruciate ligament (left)"),
+    ("s", "Cranium"),
+    ("/vastus\r", "Vastus lateralis (left)"),
+  )
+
+  expect screen_after("\t\t{down}{down}{keys}i").contains("Included {first}.")
+}
+
+test "the cursor stays put when she marks, undoes or changes the level" {
+  expect screen_after("\t\t{down}{down}xudi").contains("Included Brain.")
+}
+
 test "a search covers the whole catalog, and its letters aren't commands" {
   var desk = Desk.new()
   screen = desk.press("{down}/quad fix\x7f\x7f\x7fleft")
@@ -165,6 +211,9 @@ test "q asks before it loses a selection" {
   (keys, has_quit, prints) = each(
     ("q", true, false),
     ("iq", false, false),
+    ("xq", false, false),
+    ("icq", true, false),
+    ("iuq", true, false),
     ("iqn", false, false),
     ("iqy", true, false),
     ("iqp", true, true),
