@@ -19,6 +19,7 @@
 - A structure that isn't paired is on show, and so is marked with its branch, whichever side is chosen.
 - A search matches the beginnings of words, in any order, whatever their case and accents. Every word has to match.
 - Typing a search moves both trees to their roots, so that it covers the whole catalog.
+- The cursor among the structures goes back to the first whenever the region, the system, the side or the search changes.
 - Branches and structures are in the catalog's order, and the printed files are in order of name.
 - It starts at the finest level of detail. Changing the level isn't a step that u undoes.
 - The selection isn't saved, so q asks first if anything is marked. Ctrl-C quits at once and prints nothing.

@@ -175,7 +175,10 @@ fn branch_title(line: Line, outline: Outline, hierarchy: Tree) -> Text {
 fn structure_panel(edit app: App, studio: Catalog) {
   listed = app.browser.listed(studio)
   title = app.browser.describe(studio)
-  if ui.has_changed("listing", title) { app.cursor = 0 }
+
+  // The title alone isn't enough, since two branches may have the same name.
+  branches = Axis.all.map(axis => app.browser.outline(axis).current)
+  if ui.has_changed("listing", "{branches} {title}") { app.cursor = 0 }
 
   ui.panel(title, height: :fill, () => {
     if listed.is_empty() { ui.label("No structures here.", style: muted) }

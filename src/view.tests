@@ -6,6 +6,7 @@ const right = "\x1b[C"
 const left = "\x1b[D"
 const escape = "\x1b"
 const home = "\x1b[H"
+const end = "\x1b[F"
 const back_tab = "\x1b[Z"
 
 // These start at the root of the tree that has the focus.
@@ -110,7 +111,7 @@ test "excluding one structure breaks up the combined model that has it" {
 }
 
 test "a structure with no model is flagged once it's included" {
-  screen = screen_after("{to_knee}\t{to_ligaments}i\t\x1b[F")
+  screen = screen_after("{to_knee}\t{to_ligaments}i\t{end}")
   expect beside(screen, "[+] Anterolateral ligament (right)") == "ALL missing"
 }
 
@@ -163,6 +164,15 @@ test "the cursor goes back to the first structure when others are put on show" {
   )
 
   expect screen_after("\t\t{down}{down}{keys}i").contains("Included {first}.")
+}
+
+test "the cursor goes back too if the next branch has the same name as the last" {
+  rows = "Elbow,no,Arm/Joints,Bones,\nWrist,no,Arm/Joints,Bones,\n"
+    + "Knee,no,Leg/Joints,Bones,\nAnkle,no,Leg/Joints,Bones,"
+  var desk = Desk.with_catalog(samples.from_rows(rows, ""))
+  _ = desk.press("{end}{right}{home}{down}{right}")
+  expect desk.press("\t\t{down}i").contains("Included Wrist.")
+  expect desk.press("\t\t{end}\t\ti").contains("Included Knee.")
 }
 
 test "the cursor stays put when she marks, undoes or changes the level" {
