@@ -37,7 +37,14 @@ pub type Catalog {
 pub fn parse(structures_csv: Str, models_csv: Str) -> Catalog {
   var catalog = Catalog { regions: Tree.new("Whole body"), systems: Tree.new("All systems") }
   headings = ["name", "paired", "region", "system", "synonyms"]
-  for row in sheet.rows(structures_file, structures_csv, headings) { catalog.add_structures(row) }
+
+  // If "Femur" were listed both as a pair and by itself, the same bone could be in two files.
+  var names = Set<Text>()
+  for row in sheet.rows(structures_file, structures_csv, headings) {
+    name = row.name("name")
+    if not names.add(unicode.name_key(name)) { fail row.mistake("\"{name}\" is listed twice") }
+    catalog.add_structures(row)
+  }
 
   var files = Set<Text>()
   for row in sheet.rows(models_file, models_csv, ["file", "lod", "polygons", "contains"]) {

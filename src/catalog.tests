@@ -46,6 +46,12 @@ test "a structure needs a name of its own, a region and a system" {
     == `structures.csv:3: "femur (left)" is listed twice`
 }
 
+test "a structure can't be listed both as a pair and by itself" {
+  (first, second) = each(("yes", "no"), ("no", "yes"), ("yes", "yes"), ("no", "no"))
+  expect structure_mistake("Femur,{first},Leg,Bones,\nFEMUR,{second},Knee,Bones,")
+    == `structures.csv:3: "FEMUR" is listed twice`
+}
+
 test "a model has one structure or several, at a level of detail" {
   catalog = with_models("a.glb,2,500,Sacrum; femur (left)\nb.glb,0,4294967295,Sacrum")
   expect catalog.models[0] == Model { file: "a.glb", lod: 2, polygons: 500, structures: [0, 2] }
