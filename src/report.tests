@@ -1,3 +1,5 @@
+import ./judge { Request }
+import ./plain { Drawn }
 import ./samples
 
 // Returns the report on a catalog whose structures are named A, B, C and so on.
@@ -46,4 +48,28 @@ test "an empty selection prints only its total" {
 test "it says so if the search was cut short" {
   expect printed("ab.glb,0,1,A;B\nbc.glb,0,2,B;C", [Mark.included; 3], max_steps: 0)
     .ends_with("Nothing is doubled, but another list may cover more or be lighter.")
+}
+
+test "on any catalog, every line is true and the list is the best one" (
+  drawn: Drawn,
+  choices: [u8; 8],
+  level: u8,
+) {
+  (known, studio) = drawn.catalogs()
+  lod = level % 6
+
+  // Most are included, since that's when files compete.
+  weighted: [Mark] = [:included, :included, :unmarked, :included, :excluded]
+  marks = choices[..known.parts.size].map(choice => weighted[choice % weighted.size])
+  request = Request.of(known.parts.map(part => part.name), marks, lod)
+
+  list = lines(studio, marks, lod, planner.plan(studio.models, marks, lod))
+  judge.expect_true_list(list, known.files, request)
+  judge.expect_best_list(list, known.files, request)
+}
+
+test "one usable model makes the reason a doubling, wherever it is among the excluded ones" {
+  models = each("bc.glb,0,2,B;C\ncd.glb,0,3,C;D", "cd.glb,0,3,C;D\nbc.glb,0,2,B;C")
+  expect printed("ab.glb,0,1,A;B\n{models}", [:included, :included, :included, :excluded])
+    .ends_with("C: only usable by doubling something")
 }

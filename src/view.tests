@@ -1,4 +1,6 @@
 // A Session runs the view with no terminal, on the sample catalog unless a test has its own.
+import ./judge { Request }
+import ./plain { File }
 import ./samples
 
 const down = "\x1b[B"
@@ -263,23 +265,16 @@ test "whatever she presses, on any screen, the printed list keeps the rules" (
   var desk = Desk.new((columns / 2, rows / 8))
   _ = desk.press(choices.map(choice => any_keys[choice % any_keys.size]).join(""))
 
-  report = desk.app.shot.report
-  files = desk.studio.models.filter(model => report.any(line => line.starts_with("{model.file} ")))
-  total = files.sum(model => Int(model.polygons))
-  expect report.any(
-    line => line.starts_with("Total: ") and line.ends_with(" {total.with_commas()} polygons")
-  )
+  names = desk.studio.structures.map(structure => structure.name)
+  files = desk.studio.models.map(model => File {
+    name: model.file,
+    lod: model.lod,
+    polygons: model.polygons,
+    contains: model.structures.map(id => names[id]),
+  })
 
-  for id, mark in desk.app.shot.selection.marks {
-    copies = files.count(model => model.structures.has(id))
-    prefix = "  {desk.studio.structures[id].name}: "
-    missing = report.count(line => line.starts_with(prefix) and not line.contains(": in "))
-    match mark {
-      :included => expect copies + missing == 1
-      :excluded => expect copies + missing == 0
-      :unmarked => expect copies <= 1 and missing == 0
-    }
-  }
+  shot = desk.app.shot
+  judge.expect_true_list(shot.report, files, Request.of(names, shot.selection.marks, shot.lod))
 }
 
 test "/ starts a new search" {

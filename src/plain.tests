@@ -1,0 +1,77 @@
+// Small generated catalogs, held as plain names so that other tests can judge the program without
+// relying on its own reading of them.
+import ./catalog { Catalog }
+import ./samples
+
+// The names of a branch and those above it, from the top. The root's path is empty.
+pub type Route = List<Text>
+
+// One side of a pair, or a structure that isn't paired, whose `side` is blank.
+pub data Part { name: Text, side: Text, synonym: Text, regions: List<Route>, systems: List<Route> }
+
+// `contains` is in the order of the parts.
+pub data File { name: Text, lod: Int, polygons: Int, contains: List<Text> }
+
+pub data Plain { parts: List<Part>, files: List<File> }
+
+// These share beginnings, so that searches overlap, and two branches have one name.
+const names: List<Text> = ["Lamina", "Arch", "Sinus", "Disc"]
+const synonyms: List<Text> = ["", "axis", "long canal", "ulna"]
+const regions: List<Text> = ["Arm/Joints", "Leg/Joints", "Leg", "Leg/Joints/Knee", "Neck"]
+const systems: List<Text> = ["Skeletal/Long", "Skeletal", "Vessels/Arteries", "Nerves"]
+
+// With seven files and at most eight structures, every set of files can be tried.
+pub data Drawn { rows: [DrawnRow; 4], files: [DrawnFile; 7] }
+
+// Each number chooses from a list. Choosing one place twice is the same as choosing it once.
+pub data DrawnRow { is_paired: Bool, synonym: u8, regions: [u8; 2], systems: [u8; 2] }
+
+// A file has from one to four structures.
+pub data DrawnFile { first: u8, others: [u8?; 3], lod: u8, polygons: u16 }
+
+// Returns the catalog twice: in plain names, and as the program reads it from CSV.
+pub fn Drawn.catalogs(self) -> (Plain, Catalog) {
+  var parts = List<Part>(), structure_rows = ""
+  for at, row in @rows {
+    synonym = synonyms[row.synonym % synonyms.size]
+    in_regions = row.regions.map(choice => regions[choice % regions.size])
+    in_systems = row.systems.map(choice => systems[choice % systems.size])
+    places = "{in_regions.join("; ")},{in_systems.join("; ")}"
+    structure_rows.add(
+      "{names[at]},{if row.is_paired { "yes" } else { "no" }},{places},{synonym}\n"
+    )
+
+    sides: List<Text> = if row.is_paired { ["left", "right"] } else { [""] }
+    for side in sides {
+      name = if row.is_paired { "{names[at]} ({side})" } else { names[at] }
+      parts.push(Part {
+        name,
+        side,
+        synonym,
+        regions: routes(in_regions),
+        systems: routes(in_systems),
+      })
+    }
+  }
+
+  var files = List<File>(), model_rows = ""
+  for at, drawn in @files {
+    choices = drawn.others.filter_map(other => other) + [drawn.first]
+    chosen = Set.of(choices.map(choice => parts[choice % parts.size].name))
+    file = File {
+      name: "f{at * 3 % 7}.glb",  // The files aren't in order of name.
+      lod: [1, 2, 4, 0][drawn.lod % 4],
+      polygons: drawn.polygons,
+      contains: parts.map(part => part.name).filter(name => chosen.has(name)),
+    }
+
+    model_rows.add("{file.name},{file.lod},{file.polygons},{chosen.keys().join("; ")}\n")
+    files.push(file)
+  }
+
+  (Plain { parts, files }, samples.from_rows(structure_rows, model_rows))
+}
+
+fn routes(paths: [Text]) -> List<Route> {
+  paths.map(path => path.split('/').map(name => Text(name)))
+}
