@@ -1,5 +1,7 @@
 // Small generated catalogs, held as plain names so that other tests can judge the program without
 // relying on its own reading of them.
+import arrays
+import random { Rng }
 import ./catalog { Catalog }
 import ./samples
 
@@ -28,6 +30,27 @@ pub data DrawnRow { is_paired: Bool, synonym: u8, regions: [u8; 2], systems: [u8
 
 // A file has from one to four structures.
 pub data DrawnFile { first: u8, others: [u8?; 3], lod: u8, polygons: u16 }
+
+// Draws every choice evenly, where a test's own parameters lean toward 0.
+pub fn Drawn.evenly(edit rng: Rng) -> Drawn {
+  rows = arrays.map([0; 4], _ => DrawnRow {
+    is_paired: rng.below(2) == 0,
+    synonym: byte(edit rng),
+    regions: [byte(edit rng), byte(edit rng)],
+    systems: [byte(edit rng), byte(edit rng)],
+  })
+
+  files = arrays.map([0; 7], _ => DrawnFile {
+    first: byte(edit rng),
+    others: arrays.map([0; 3], _ => if rng.below(2) == 0 { some(byte(edit rng)) } else { none }),
+    lod: byte(edit rng),
+    polygons: u16(rng.below(5000)),
+  })
+
+  Drawn { rows, files }
+}
+
+fn byte(edit rng: Rng) -> u8 { u8(rng.below(256)) }
 
 // Returns the catalog twice: in plain names, and as the program reads it from CSV.
 pub fn Drawn.catalogs(self) -> (Plain, Catalog) {
