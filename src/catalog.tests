@@ -69,6 +69,10 @@ test "a model has to say exactly what it contains" {
     == `models.csv:3: "a.glb" is listed twice`
 }
 
+test "file names that differ only in case are two files" {
+  expect with_models("a.glb,0,5,Sacrum\nA.glb,1,5,Sacrum").models.size == 2
+}
+
 test "a model's numbers have to be in range" {
   expect model_mistake("a.glb,{each("high", "-1", "256")},5,Sacrum")
     == `models.csv:2: "lod" has to be a whole number from 0 to 255`

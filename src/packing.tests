@@ -1,3 +1,5 @@
+import random
+
 // Returns candidates that each score the number of their structures.
 fn candidates_of(contents: [List<Size>]) -> List<Candidate> {
   List.filled_by(contents.size, model => {
@@ -38,4 +40,39 @@ test "a search that's cut short overlaps nothing, and is no worse than none" (
   expect Set.of(covered).size == covered.size
   expect covered.size
     >= pack(candidates_of(contents), 16, 0).models.sum(model => contents[model].size)
+}
+
+// Returns the most that can be covered by the candidates, without the structures that are taken.
+fn most_covered(candidates: [Candidate], taken: [Size]) -> Int {
+  first = candidates.first() else return 0
+  without = most_covered(candidates[1..], taken)
+  if first.structures.any(id => taken.has(id)) { return without }
+  max(without, first.score.covered + most_covered(candidates[1..], taken + first.structures))
+}
+
+// Catalogs of a few files never meet the same group twice, so they don't try what `solved` keeps.
+test "a tangle that's called best is best, however few steps it had" {
+  var rng = random.new(u64(each(0..60)))
+  candidates = List.filled_by(18, model => {
+    structures = Set.of(List.filled_by(2 + rng.below(3), _ => Size(rng.below(20)))).keys()
+    Candidate { model, structures, score: Score { covered: 1 + rng.below(9) } }
+  })
+
+  most = most_covered(candidates, [])
+  for steps in [0, 100, 300, 600, 1000, 2000, 100_000] {
+    packing = pack(candidates, 20, steps)
+    covered = packing.models.flat_map(model => candidates[model].structures)
+    expect Set.of(covered).size == covered.size
+    expect packing.is_best or steps < 100_000
+    if packing.is_best {
+      expect packing.models.sum(model => candidates[model].score.covered) == most
+    }
+  }
+}
+
+test "a large tangle doesn't use up the steps that a small group needs" {
+  small: List<List<Size>> = [[1, 2, 3], [0, 1], [3, 4]]
+  chain = List.filled_by(40, at => List.filled_by(4, step => Size(5 + at + step)))
+  packing = pack(candidates_of(small + chain), 50, 300)
+  expect not packing.is_best and packing.models.filter(model => model < 3).sorted() == [1, 2]
 }

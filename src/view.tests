@@ -287,3 +287,12 @@ test "the preview scrolls sideways, to show what a file contains" {
   expect screen_after("{keys}{right}{right}").contains("5,200  Anterior cruciate")
   expect screen_after("{keys}{right}{left}{left}") == screen_after(keys)
 }
+
+test "the preview scrolls back when the totals change" {
+  expect screen_after("/acl\ri\t{right}{right}u").contains("Total: 0 files")
+}
+
+test "a notice lasts until the next key" {
+  expect screen_after("i").contains("Included 77")
+    and not screen_after("is").contains("Included 77")
+}
