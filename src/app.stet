@@ -9,15 +9,21 @@ import ./selection { Mark, Selection }
 // A selection and what follows from it. `report` is both the preview and what's printed, so that
 // the two can't differ.
 pub type Shot {
+  pub readonly studio: Frozen<Catalog>,
   pub readonly selection: Selection,
   pub readonly lod: Lod,
   pub readonly plan: Plan,
   pub readonly report: List<Text>,
 }
+  // The files and the text are always those of this selection and this level.
+  claim @plan == planner.plan(@studio.models, @selection.marks, @lod)
+  claim @report == report.lines(@studio.value, @selection.marks, @lod, @plan)
+  claim @plan.assets.keeps_rules(@studio.models, @selection.marks)
 
-fn Shot.new(studio: Catalog, take selection: Selection, lod: Lod) -> Shot {
+fn Shot.new(take studio: Frozen<Catalog>, take selection: Selection, lod: Lod) -> Shot {
   plan = planner.plan(studio.models, selection.marks, lod)
-  Shot { report: report.lines(studio, selection.marks, lod, plan), selection, lod, plan }
+  lines = report.lines(studio.value, selection.marks, lod, plan)
+  Shot { studio, selection, lod, plan, report: lines }
 }
 
 pub type App {
@@ -36,16 +42,17 @@ pub type App {
   pub wants_print: Bool = false,
 }
 
-pub fn App.new(studio: Catalog) -> App {
+pub fn App.new(take studio: Catalog) -> App {
   // A catalog with no models has no levels, and then any will do.
   finest = studio.lods().first() else 0
-  shot = Shot.new(studio, Selection.new(studio.structures.size), finest)
-  App { browser: Browser.new(studio), shot: Frozen.of(shot) }
+  browser = Browser.new(studio)
+  selection = Selection.new(studio.structures.size)
+  App { browser, shot: Frozen.of(Shot.new(Frozen.of(studio), selection, finest)) }
 }
 
 // Marks all the structures that are on show. Including them leaves any exclusions in place.
-pub fn App.mark_branch(edit self, studio: Catalog, mark: Mark) {
-  listed = @browser.listed(studio)
+pub fn App.mark_branch(edit self, mark: Mark) {
+  listed = @browser.listed(@shot.studio.value)
   var next = @shot.selection
   if mark is :included { next.include_branch(listed) } else { next.set(listed, mark) }
 
@@ -56,44 +63,44 @@ pub fn App.mark_branch(edit self, studio: Catalog, mark: Mark) {
     @notice.add(" Still excluded: {kept}. Press c to clear them.")
   }
 
-  @change_selection(studio, next)
+  @change_selection(next)
 }
 
 // Marks one structure, even if it was excluded.
-pub fn App.mark_structure(edit self, studio: Catalog, structure: Size, mark: Mark) {
+pub fn App.mark_structure(edit self, structure: Size, mark: Mark) {
   var next = @shot.selection
   next.set([structure], mark)
-  @notice = "{past_tense(mark)} {studio.structures[structure].name}."
-  @change_selection(studio, next)
+  @notice = "{past_tense(mark)} {@shot.studio.structures[structure].name}."
+  @change_selection(next)
 }
 
 // Goes to the next coarser level of detail, or from the coarsest to the finest.
-pub fn App.next_lod(edit self, studio: Catalog) {
-  lods = studio.lods()
+pub fn App.next_lod(edit self) {
+  lods = @shot.studio.lods()
   next = lods.first_where(lod => lod > @shot.lod) else lods.first() else return
-  @change_shot(studio, @shot.selection, next)
+  @change_shot(@shot.selection, next)
 }
 
-pub fn App.undo(edit self, studio: Catalog) {
+pub fn App.undo(edit self) {
   earlier = @history.pop() else {
     @notice = "There's nothing to undo."
     return
   }
 
   @notice = "Undid the last change to the selection."
-  @change_shot(studio, earlier.value, @shot.lod)
+  @change_shot(earlier.value, @shot.lod)
 }
 
 pub fn App.has_marks(self) -> Bool { @shot.selection.marks.any(mark => mark is not :unmarked) }
 
-fn App.change_selection(edit self, studio: Catalog, take next: Selection) {
+fn App.change_selection(edit self, take next: Selection) {
   if next == @shot.selection { return }
   @history.push(Frozen.of(@shot.selection))
-  @change_shot(studio, next, @shot.lod)
+  @change_shot(next, @shot.lod)
 }
 
-fn App.change_shot(edit self, studio: Catalog, take selection: Selection, lod: Lod) {
-  @shot = Frozen.of(Shot.new(studio, selection, lod))
+fn App.change_shot(edit self, take selection: Selection, lod: Lod) {
+  @shot = Frozen.of(Shot.new(@shot.studio, selection, lod))
 }
 
 table past_tense(mark: Mark) -> Str {

@@ -36,26 +36,39 @@ spec fn overlaps(model: Model, files: [Size], models: [Model]) -> Bool {
   any id in model.structures { is_covered(id, files, models) }
 }
 
+// Rules 1 to 6 of NOTES.md, in order, for a list that was made for these marks.
+pub spec fn AssetList.keeps_rules(self, models: [Model], marks: [Mark]) -> Bool {
+  every file in @files { file < models.size }
+    and has_nothing_doubled(@files, models)
+    and every file in @files { not has_mark(models[file], marks, :excluded) }
+    and @lists_what_is_missing(models, marks)
+    and @has_no_room_for_missing(models, marks)
+    and every file in @files { has_mark(models[file], marks, :included) }
+    and @polygons == @files.sum(file => Int(models[file].polygons))
+}
+
+// What's missing is exactly what she included and no file has, and each is there once.
+spec fn AssetList.lists_what_is_missing(self, models: [Model], marks: [Mark]) -> Bool {
+  every id in @missing { id < marks.size }
+    and every at in 1..@missing.size { @missing[at - 1] < @missing[at] }
+    and every id in 0..marks.size {
+      @missing.has(id) == (marks[id] is :included and not is_covered(id, @files, models))
+    }
+}
+
+// No model of a missing structure could be added to the list.
+spec fn AssetList.has_no_room_for_missing(self, models: [Model], marks: [Mark]) -> Bool {
+  every model in models {
+    if any id in model.structures { @missing.has(id) } {
+      has_mark(model, marks, :excluded) or overlaps(model, @files, models)
+    }
+  }
+}
+
 // Goes through the proposed models and then all the others, and takes each usable one that doubles
 // nothing.
 pub fn assemble(models: [Model], marks: [Mark], proposed: [Size]) -> AssetList {
-  claim has_nothing_doubled(result.files, models)
-  claim every file in result.files { not has_mark(models[file], marks, :excluded) }
-  claim every file in result.files { has_mark(models[file], marks, :included) }
-  claim result.polygons == result.files.sum(file => Int(models[file].polygons))
-
-  // What's missing is exactly what she included and no file has.
-  claim every id in result.missing { id < marks.size }
-  claim every id in 0..marks.size {
-    result.missing.has(id) == (marks[id] is :included and not is_covered(id, result.files, models))
-  }
-
-  // No model of a missing structure could be added to the list.
-  claim every model in models {
-    if any id in model.structures { result.missing.has(id) } {
-      has_mark(model, marks, :excluded) or overlaps(model, result.files, models)
-    }
-  }
+  claim result.keeps_rules(models, marks)
 
   var draft = Draft { files: [], covered: List.filled(marks.size, false) }
   for file in proposed { draft.offer(file, models, marks) }

@@ -35,15 +35,15 @@ fn bytes_of(key: Key) -> Text {
   }
 }
 
-type Picker { studio: Catalog, app: App, session: ui.Session }
+type Picker { app: App, session: ui.Session }
 
 fn Picker.new(take studio: Catalog) -> Picker {
-  Picker { app: App.new(studio), studio, session: ui.Session.new(screen_size) }
+  Picker { app: App.new(studio), session: ui.Session.new(screen_size) }
 }
 
 fn Picker.press(edit self, bytes: Str) -> tui.Frame {
   @session.send_keys(bytes)
-  @session.render((edit provider) => with ui.View = edit provider { view.show(edit @app, @studio) })
+  @session.render((edit provider) => with ui.View = edit provider { view.show(edit @app) })
 }
 
 test "whatever she presses, on any catalog, the screen and the list are the twin's" (

@@ -30,11 +30,11 @@ fn load(folder: Path) -> Catalog {
 
 // Takes over the terminal, runs the view until it ends, and then puts the terminal back. Standard
 // output is kept for the list, so it can go to a file or a pipe.
-fn run_on_screen(edit app: App, studio: Catalog) -> ui.Ending {
+fn run_on_screen(edit app: App) -> ui.Ending {
   (ending, received) = terminal.take_over_output(() => {
     terminal.full_screen(time_to_stop, screen => with ScreenIo = screen.io() {
       ui.run(edit app, (edit draft, edit provider) => with ui.View = edit provider {
-        view.show(edit draft, studio)
+        view.show(edit draft)
       })
     })
   })
@@ -56,7 +56,7 @@ fn main() -> u8 {
   }
 
   var app = App.new(studio)
-  ending = run_on_screen(edit app, studio) catch e {
+  ending = run_on_screen(edit app) catch e {
     return io.report(1, "picker: can't use the terminal: {e}")
   }
 

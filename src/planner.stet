@@ -12,6 +12,8 @@ const max_search_steps = 20_000_000
 pub data Plan { assets: AssetList, is_best: Bool }
 
 pub fn plan(models: [Model], marks: [Mark], lod: Lod, max_steps: Int = max_search_steps) -> Plan {
+  claim result.assets.keeps_rules(models, marks)
+
   versions = best_versions(models, marks, lod)
   var singles = List<Size>(), combined = List<Candidate>()
   for structures, version in versions {

@@ -3,7 +3,6 @@ import extra/term_ui as ui
 import extra/tui { Run, Style }
 import ./app { App, Shot }
 import ./browser { Axis }
-import ./catalog { Catalog }
 import ./outline { Line, Outline }
 import ./report
 import ./selection { Mark }
@@ -14,7 +13,7 @@ const warning = Style { color: :yellow, bold: true }
 const sideways_step = 20
 
 // This runs again after every key, so change the state only inside a handler.
-pub fn show(edit app: App, studio: Catalog) {
+pub fn show(edit app: App) {
   ui.intercept_keys(_ => {
     app.notice.clear()
     false
@@ -23,18 +22,18 @@ pub fn show(edit app: App, studio: Catalog) {
   settings_line(edit app)
   ui.row(height: :fill, () => {
     ui.column(width: :percent(36), () => {
-      for axis in Axis.all { tree_panel(edit app, studio, axis) }
+      for axis in Axis.all { tree_panel(edit app, axis) }
     })
 
     ui.column(width: :fill, () => {
-      structure_panel(edit app, studio)
+      structure_panel(edit app)
       asset_panel(app.shot.value, edit app.preview_column)
     })
   })
 
   if ui.is_pressed(:char('s'), help: "side") { app.browser.next_side() }
-  if ui.is_pressed(:char('d'), help: "detail") { app.next_lod(studio) }
-  if ui.is_pressed(:char('u'), help: "undo") { app.undo(studio) }
+  if ui.is_pressed(:char('d'), help: "detail") { app.next_lod() }
+  if ui.is_pressed(:char('u'), help: "undo") { app.undo() }
   print_key(edit app)
   if ui.is_pressed(:char('q'), help: "quit") {
     if app.has_marks() { app.is_confirming_quit = true } else { ui.quit() }
@@ -142,9 +141,10 @@ fn mark_box(structures: [Size], marks: [Mark]) {
   ui.label(text, style: style, width: :fixed(3))
 }
 
-fn tree_panel(edit app: App, studio: Catalog, axis: Axis) {
-  hierarchy = axis.tree(studio)
-  listed = app.browser.listed_by_branch(studio, axis)
+fn tree_panel(edit app: App, axis: Axis) {
+  studio = copy app.shot.studio  // This copies only the pointer.
+  hierarchy = axis.tree(studio.value)
+  listed = app.browser.listed_by_branch(studio.value, axis)
   lines = app.browser.outline(axis).lines(hierarchy)
 
   ui.panel(axis.title, height: :fill, () => {
@@ -161,7 +161,7 @@ fn tree_panel(edit app: App, studio: Catalog, axis: Axis) {
     outline.move_to(lines[moved_to])
     if ui.is_pressed(:right) or ui.is_pressed(:enter) { outline.descend(hierarchy) }
     if ui.is_pressed(:left) { outline.ascend(hierarchy) }
-    if pressed_mark() is some(mark) { app.mark_branch(studio, mark) }
+    if pressed_mark() is some(mark) { app.mark_branch(mark) }
   })
 }
 
@@ -172,9 +172,9 @@ fn branch_title(line: Line, outline: Outline, hierarchy: Tree) -> Text {
   "{indent}{if outline.is_open(line.branch) { "▾" } else { "▸" }} {branch.name}"
 }
 
-fn structure_panel(edit app: App, studio: Catalog) {
-  listed = app.browser.listed(studio)
-  title = app.browser.describe(studio)
+fn structure_panel(edit app: App) {
+  listed = app.browser.listed(app.shot.studio.value)
+  title = app.browser.describe(app.shot.studio.value)
 
   // The title alone isn't enough, since two branches may have the same name.
   branches = Axis.all.map(axis => app.browser.outline(axis).current)
@@ -183,17 +183,17 @@ fn structure_panel(edit app: App, studio: Catalog) {
   ui.panel(title, height: :fill, () => {
     if listed.is_empty() { ui.label("No structures here.", style: muted) }
     app.cursor = ui.list("structures", listed.size, app.cursor, row => {
-      structure_row(listed[row], studio, app.shot.value)
+      structure_row(listed[row], app.shot.value)
     })
 
     if pressed_mark() is some(mark) and listed.get(app.cursor) is some(structure) {
-      app.mark_structure(studio, structure, mark)
+      app.mark_structure(structure, mark)
     }
   })
 }
 
-fn structure_row(id: Size, studio: Catalog, shot: Shot) {
-  structure = studio.structures[id]
+fn structure_row(id: Size, shot: Shot) {
+  structure = shot.studio.structures[id]
   synonyms = Run { text: "  {structure.synonyms.join(", ")}", style: muted }
   ui.row(gap: 1, () => {
     mark_box([id], shot.selection.marks)

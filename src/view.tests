@@ -1,4 +1,5 @@
 // A Session runs the view with no terminal, on the sample catalog unless a test has its own.
+import ./catalog { Catalog }
 import ./judge { Request }
 import ./plain { File }
 import ./samples
@@ -16,20 +17,18 @@ const to_knee = "{down}{down}{down}{right}{down}{down}"
 const to_ligaments = "{down}{right}{down}"
 const to_nervous = "{down}{down}"
 
-type Desk { studio: Catalog, app: App, session: ui.Session }
+type Desk { app: App, session: ui.Session }
 
 fn Desk.new(size: (Int, Int) = (80, 24)) -> Desk { Desk.with_catalog(samples.studio(), size) }
 
 fn Desk.with_catalog(take studio: Catalog, size: (Int, Int) = (80, 24)) -> Desk {
-  Desk { app: App.new(studio), studio, session: ui.Session.new(size) }
+  Desk { app: App.new(studio), session: ui.Session.new(size) }
 }
 
 // Returns the text on the screen after these keys.
 fn Desk.press(edit self, keys: Str) -> Text {
   @session.send_keys(keys)
-  @session
-    .render((edit provider) => with ui.View = edit provider { show(edit @app, @studio) })
-    .text()
+  @session.render((edit provider) => with ui.View = edit provider { show(edit @app) }).text()
 }
 
 fn screen_after(keys: Str) -> Text {
@@ -265,15 +264,15 @@ test "whatever she presses, on any screen, the printed list keeps the rules" (
   var desk = Desk.new((columns / 2, rows / 8))
   _ = desk.press(choices.map(choice => any_keys[choice % any_keys.size]).join(""))
 
-  names = desk.studio.structures.map(structure => structure.name)
-  files = desk.studio.models.map(model => File {
+  shot = desk.app.shot
+  names = shot.studio.structures.map(structure => structure.name)
+  files = shot.studio.models.map(model => File {
     name: model.file,
     lod: model.lod,
     polygons: model.polygons,
     contains: model.structures.map(id => names[id]),
   })
 
-  shot = desk.app.shot
   judge.expect_true_list(shot.report, files, Request.of(names, shot.selection.marks, shot.lod))
 }
 
