@@ -26,6 +26,9 @@ fn Shot.new(take studio: Frozen<Catalog>, take selection: Selection, lod: Lod) -
   Shot { studio, selection, lod, plan, report: lines }
 }
 
+// Returns the list as it's printed.
+pub fn Shot.text(self) -> Text { @report.join("\n") + "\n" }
+
 pub type App {
   pub browser: Browser,
   pub is_typing: Bool = false,

@@ -8,7 +8,7 @@ import screen_io { ScreenIo }
 import system
 import terminal
 import extra/term_ui as ui
-import ./app { App }
+import ./app { App, Shot }
 import ./catalog { Catalog }
 import ./sheet
 import ./view
@@ -30,7 +30,8 @@ fn load(folder: Path) -> Catalog {
 
 // Takes over the terminal, runs the view until it ends, and then puts the terminal back. Standard
 // output is kept for the list, so it can go to a file or a pipe.
-fn run_on_screen(edit app: App) -> ui.Ending {
+fn run_on_screen(take studio: Catalog) -> (ui.Ending, App) {
+  var app = App.new(studio)
   (ending, received) = terminal.take_over_output(() => {
     terminal.full_screen(time_to_stop, screen => with ScreenIo = screen.io() {
       ui.run(edit app, (edit draft, edit provider) => with ui.View = edit provider {
@@ -41,10 +42,31 @@ fn run_on_screen(edit app: App) -> ui.Ending {
 
   // If a signal stopped the program, it exits by that signal once main has returned.
   if received is some(signal) { Signals.exit_with_signal(signal) }
-  ending
+  (ending, app)
+}
+
+fn print_list(shot: Shot) {
+  claim if succeeds { io.printed() == shot.text().bytes }
+
+  io.write_stdout(shot.text())
 }
 
 fn main() -> u8 {
+  // The list is printed once if she asked for it, and it's the one that she ended with.
+  claim before print_list(shot) {
+    last run_on_screen returned (ending, app)
+      and app.wants_print
+      and ending is not :interrupted
+      and identical(shot, app.shot.value)
+  }
+
+  claim after run_on_screen returned (ending, app) {
+    if app.wants_print and ending is not :interrupted { print_list called }
+  }
+
+  claim print_list.calls.size <= 1
+  claim never uses Stdout except [run_on_screen, print_list, cli.read, cli.report]
+
   options = cli.read<Options>("picker") catch e { return cli.report(e) }
   studio = load(options.folder.path()) catch e {
     reason = match e {
@@ -55,17 +77,14 @@ fn main() -> u8 {
     return io.report(2, "picker: {system.unquoted_line(reason)}")
   }
 
-  var app = App.new(studio)
-  ending = run_on_screen(edit app) catch e {
+  (ending, app) = run_on_screen(studio) catch e {
     return io.report(1, "picker: can't use the terminal: {e}")
   }
 
   if ending is :interrupted { return 130 }  // This is how a shell reports Ctrl-C.
   if not app.wants_print { return 0 }
 
-  io.write_stdout(app.shot.report.join("\n") + "\n") catch e {
-    return io.report(1, "picker: can't print the list: {e}")
-  }
+  print_list(app.shot.value) catch e { return io.report(1, "picker: can't print the list: {e}") }
 
   0
 }
