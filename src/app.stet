@@ -44,8 +44,32 @@ pub type App {
   pub is_confirming_quit: Bool = false,
   pub wants_print: Bool = false,
 }
+  claim every method { identical(@shot.studio, old @shot.studio) }
+
+  // Only d changes the level of detail.
+  claim every method except [next_lod, change_shot] { @shot.lod == old @shot.lod }
+
+// Returns a structure's mark, or none if there's no such structure.
+pub spec fn App.mark_of(self, id: Int) -> Mark? { @shot.selection.marks.get(id) }
+
+// Whether one u would lead back to `earlier`, or else the selection is the same and no step was
+// added.
+spec fn App.can_return_to(self, earlier: App) -> Bool {
+  if @shot.selection == earlier.shot.selection { return @history == earlier.history }
+  @history.size == earlier.history.size + 1
+    and @history[..earlier.history.size] == earlier.history
+    and @history[earlier.history.size].value == earlier.shot.selection
+}
 
 pub fn App.new(take studio: Catalog) -> App {
+  claim identical(result.shot.studio.value, studio)
+  claim result.shot.selection.marks.size == studio.structures.size
+  claim every mark in result.shot.selection.marks { mark is :unmarked }
+
+  // It starts at the finest level that the catalog has.
+  claim every model in studio.models { result.shot.lod <= model.lod }
+  claim studio.models.is_empty() or any model in studio.models { model.lod == result.shot.lod }
+
   // A catalog with no models has no levels, and then any will do.
   finest = studio.lods().first() else 0
   browser = Browser.new(studio)
@@ -55,6 +79,20 @@ pub fn App.new(take studio: Catalog) -> App {
 
 // Marks all the structures that are on show. Including them leaves any exclusions in place.
 pub fn App.mark_branch(edit self, mark: Mark) {
+  claim @shot.selection.marks.size == (old self).shot.selection.marks.size
+  claim every id, was in (old self).shot.selection.marks {
+    is_kept = not (old self).browser.shows((old self).shot.studio.value, id)
+      or (mark is :included and was is :excluded)
+    @mark_of(id) == if is_kept { was } else { mark }
+  }
+
+  // Rule 7: nothing that she excluded comes back, unless she clears it.
+  claim every id: Size {
+    if (old self).mark_of(id) == :excluded and mark is not :unmarked { @mark_of(id) == :excluded }
+  }
+
+  claim @can_return_to(old self)
+
   listed = @browser.listed(@shot.studio.value)
   var next = @shot.selection
   if mark is :included { next.include_branch(listed) } else { next.set(listed, mark) }
@@ -71,6 +109,12 @@ pub fn App.mark_branch(edit self, mark: Mark) {
 
 // Marks one structure, even if it was excluded.
 pub fn App.mark_structure(edit self, structure: Size, mark: Mark) {
+  claim every id: Size {
+    @mark_of(id) == if id == structure { some(mark) } else { (old self).mark_of(id) }
+  }
+
+  claim @can_return_to(old self)
+
   var next = @shot.selection
   next.set([structure], mark)
   @notice = "{past_tense(mark)} {@shot.studio.structures[structure].name}."
@@ -79,12 +123,20 @@ pub fn App.mark_structure(edit self, structure: Size, mark: Mark) {
 
 // Goes to the next coarser level of detail, or from the coarsest to the finest.
 pub fn App.next_lod(edit self) {
+  claim @shot.selection == old @shot.selection and @history == old @history
+
   lods = @shot.studio.lods()
   next = lods.first_where(lod => lod > @shot.lod) else lods.first() else return
   @change_shot(@shot.selection, next)
 }
 
 pub fn App.undo(edit self) {
+  claim if (old @history).last() is some(earlier) {
+    @shot.selection == earlier.value and @history == (old @history)[..(old @history).size - 1]
+  } else {
+    @shot.selection == old @shot.selection and @history.is_empty()
+  }
+
   earlier = @history.pop() else {
     @notice = "There's nothing to undo."
     return
@@ -94,7 +146,11 @@ pub fn App.undo(edit self) {
   @change_shot(earlier.value, @shot.lod)
 }
 
-pub fn App.has_marks(self) -> Bool { @shot.selection.marks.any(mark => mark is not :unmarked) }
+pub fn App.has_marks(self) -> Bool {
+  claim result == (@shot.selection.marks.has(:included) or @shot.selection.marks.has(:excluded))
+
+  @shot.selection.marks.any(mark => mark is not :unmarked)
+}
 
 fn App.change_selection(edit self, take next: Selection) {
   if next == @shot.selection { return }

@@ -40,6 +40,18 @@ pub type Browser {
   query: Query = Query.new(""),
   keywords: Frozen<List<Keywords>>,
 }
+  // The search that's applied is the one that's shown.
+  claim @query == Query.new(@search_text)
+
+// Whether a structure is on show. What it takes to match a search is left to `Query.matches`.
+pub spec fn Browser.shows(self, studio: Catalog, id: Int) -> Bool {
+  studio.structures.get(id) is some(structure)
+    and structure.regions.has(@regions.current)
+    and structure.systems.has(@systems.current)
+    and not (@side is some(chosen) and structure.side is some(own) and own != chosen)
+    and @keywords.value.get(id) is some(keywords)
+    and @query.matches(keywords)
+}
 
 pub fn Browser.new(studio: Catalog) -> Browser {
   Browser { keywords: Frozen.of(studio.structures.map(each => Keywords.new(each, studio))) }
@@ -47,6 +59,9 @@ pub fn Browser.new(studio: Catalog) -> Browser {
 
 // A new search covers the whole catalog, and she can then descend to narrow it.
 pub fn Browser.search_for(edit self, text: Str) {
+  claim @search_text == text and @side == old @side
+  claim text.is_empty() or (@regions.current == tree.root and @systems.current == tree.root)
+
   @search_text = text
   @query = Query.new(text)
   if text.is_empty() { return }
@@ -77,6 +92,8 @@ pub fn Browser.outline(self, axis: Axis) -> edit Outline {
 
 // Returns the structures that are on show, in the catalog's order.
 pub fn Browser.listed(self, studio: Catalog) -> List<Size> {
+  claim every id: Size { result.has(id) == @shows(studio, id) }
+
   var listed = List<Size>()
   for id, structure in studio.structures {
     if Axis.all.all(axis => @is_within(axis, structure)) and @passes_filters(id, structure) {
