@@ -14,6 +14,17 @@ const sideways_step = 20
 
 // This runs again after every key, so change the state only inside a handler.
 pub fn show(edit app: App) {
+  claim identical(app.shot.studio, old app.shot.studio)
+  claim app.shot.lod == old app.shot.lod or ui.is_pressed(:char('d')) returned true
+  claim app.shot.selection == old app.shot.selection
+    or any ui.is_pressed(key) returned true { key is :char('i' | 'x' | 'c' | 'u') }
+
+  // A selection is never lost to q alone.
+  claim before ui.quit() {
+    last App.has_marks returned false
+      or any ui.is_pressed(key) returned true { key is :char('y' | 'p') }
+  }
+
   ui.intercept_keys(_ => {
     app.notice.clear()
     false
@@ -121,6 +132,10 @@ fn notice_line(app: App) {
 
 // Returns the mark whose key was pressed.
 fn pressed_mark() -> Mark? {
+  claim (result == :included) == (ui.is_pressed(:char('i')) returned true)
+  claim (result == :excluded) == (ui.is_pressed(:char('x')) returned true)
+  claim (result == :unmarked) == (ui.is_pressed(:char('c')) returned true)
+
   if ui.is_pressed(:char('i'), help: "include") { return :included }
   if ui.is_pressed(:char('x'), help: "exclude") { return :excluded }
   if ui.is_pressed(:char('c'), help: "clear") { return :unmarked }
@@ -142,6 +157,17 @@ fn mark_box(structures: [Size], marks: [Mark]) {
 }
 
 fn tree_panel(edit app: App, axis: Axis) {
+  // Rule 7: in a tree, no key but c lifts an exclusion.
+  claim if not ui.is_pressed(:char('c')) returned true {
+    every id: Size {
+      if (old app).mark_of(id) == :excluded { app.mark_of(id) == :excluded }
+    }
+  }
+
+  // A key in a tree marks what's on show, in the one way that `mark_branch` proves.
+  claim never uses App.mark_structure
+  claim after pressed_mark returned some(mark) { App.mark_branch(_, mark) called }
+
   studio = copy app.shot.studio  // This copies only the pointer.
   hierarchy = axis.tree(studio.value)
   listed = app.browser.listed_by_branch(studio.value, axis)
