@@ -1,6 +1,6 @@
 // The asset list as it's printed.
 import unicode
-import ./catalog { Catalog, Lod }
+import ./catalog { Catalog, Lod, Model }
 import ./planner { Plan }
 import ./selection { Mark }
 
@@ -61,8 +61,31 @@ fn add_section(edit out: List<Text>, title: Str, items: [Text]) {
 }
 
 fn missing_lines(studio: Catalog, marks: [Mark], missing: [Size]) -> List<Text> {
+  gaps = find_gaps(studio.models, marks)
+  missing.map(id => "{studio.structures[id].name}: {gaps[id].explanation}")
+}
+
+spec fn has_model(id: Int, models: [Model]) -> Bool {
+  any model in models { model.structures.has(id) }
+}
+
+spec fn has_allowed_model(id: Int, models: [Model], marks: [Mark]) -> Bool {
+  any model in models {
+    model.structures.has(id) and every other in model.structures { marks.get(other) != :excluded }
+  }
+}
+
+// Returns, for each structure, the reason to give if it's missing. By rule 4, a model of a missing
+// structure that has nothing excluded would double something.
+fn find_gaps(models: [Model], marks: [Mark]) -> List<Gap> {
+  claim result.size == marks.size
+  claim every id in 0..marks.size { (result[id] is :no_model) == not has_model(id, models) }
+  claim every id in 0..marks.size {
+    (result[id] is :would_double) == has_allowed_model(id, models, marks)
+  }
+
   var gaps = List.filled(marks.size, Gap.no_model)
-  for model in studio.models {
+  for model in models {
     has_excluded = model.structures.any(id => marks[id] is :excluded)
     for id in model.structures {
       if gaps[id] is :would_double { continue }
@@ -70,7 +93,7 @@ fn missing_lines(studio: Catalog, marks: [Mark], missing: [Size]) -> List<Text> 
     }
   }
 
-  missing.map(id => "{studio.structures[id].name}: {gaps[id].explanation}")
+  gaps
 }
 
 fn extra_lines(studio: Catalog, marks: [Mark], files: [Size]) -> List<Text> {
