@@ -33,6 +33,20 @@ pub type Catalog {
   pub readonly models: List<Model> = [],
   by_name: Map<Text, Size> = Map(),
 }
+  // The rules on the list are about positions. These make them true of the names that she reads.
+  claim every id, structure in @structures { @by_name.get(unicode.name_key(structure.name)) == id }
+  claim every _, id in @by_name { id < @structures.size }
+  claim every i in 0..@models.size {
+    every j in 0..i { @models[i].file != @models[j].file }
+  }
+  claim every model in @models { model.has_known_structures(@structures.size) }
+
+// Whether it has at least one structure, and only structures of the catalog, each once.
+spec fn Model.has_known_structures(self, structure_count: Int) -> Bool {
+  not @structures.is_empty()
+    and every id in @structures { id < structure_count }
+    and every at in 1..@structures.size { @structures[at - 1] < @structures[at] }
+}
 
 pub fn parse(structures_csv: Str, models_csv: Str) -> Catalog {
   var catalog = Catalog { regions: Tree.new("Whole body"), systems: Tree.new("All systems") }
@@ -48,6 +62,8 @@ pub fn parse(structures_csv: Str, models_csv: Str) -> Catalog {
 
   var files = Set<Text>()
   for row in sheet.rows(models_file, models_csv, ["file", "lod", "polygons", "contains"]) {
+    invariant every known in catalog.models { files.has(known.file) }
+
     model = catalog.read_model(row)
     if not files.add(model.file) { fail row.mistake("\"{model.file}\" is listed twice") }
     catalog.models.push(model)
@@ -62,6 +78,8 @@ pub fn Catalog.find(self, name: Str) -> Size? { @by_name.get(unicode.name_key(na
 pub fn Catalog.lods(self) -> List<Lod> { Set.of(@models.map(model => model.lod)).keys().sorted() }
 
 fn Catalog.add_structures(edit self, row: Row) {
+  claim @models == old @models and @structures.size >= old @structures.size
+
   base_name = row.name("name")
   synonyms = row.items("synonyms")
   regions = place(edit @regions, row, "region")
@@ -96,6 +114,8 @@ fn place(edit hierarchy: Tree, row: Row, heading: Str) -> List<Size> {
 }
 
 fn Catalog.read_model(self, row: Row) -> Model {
+  claim if succeeds { result.has_known_structures(@structures.size) }
+
   file = row.name("file")
   lod = Lod(row.whole_number("lod", Lod.max_value()))
   polygons = u32(row.whole_number("polygons", u32.max_value()))
