@@ -89,17 +89,38 @@ def run_picker(folder, keys):
         return printed.read()
 
 
+def section(lines, title):
+    """Returns the items under a heading, once their number agrees with it."""
+    at = next((at for at, line in enumerate(lines) if line.startswith(f"{title} (")), None)
+    if at is None:
+        return []
+    items = [line.strip() for line in itertools.takewhile(bool, lines[at + 1 :])]
+    assert lines[at] == f"{title} ({len(items)}):"
+    return items
+
+
 def check(printed, models, included, excluded):
     lines = printed.splitlines()
     end = next(at for at, line in enumerate(lines) if line.startswith("Total: "))
     files = [line.split()[0] for line in lines[1:end]]
     covered = [name for file in files for name in models[file][1]]
-    missing = {line.split(":")[0].strip() for line in lines[end:] if line.startswith("  Part")}
+    missing = [item.split(":")[0] for item in section(lines, "Missing")]
 
     assert len(covered) == len(set(covered)), "a structure is doubled"
     assert not excluded & set(covered), "an excluded structure is in a file"
-    assert missing == included - set(covered), "the missing structures are wrong"
+    assert sorted(missing) == sorted(included - set(covered)), "the missing structures are wrong"
     assert lines[end].endswith(f" {sum(models[file][0] for file in files):,} polygons")
+
+    wanted, blocked = set(missing), excluded | set(covered)
+    for file, (_, names) in models.items():
+        assert wanted.isdisjoint(names) or not blocked.isdisjoint(names), f"{file} could be added"
+    for file in files:
+        assert not included.isdisjoint(models[file][1]), f"{file} has nothing that's included"
+
+    extras = [(name, file) for file in files for name in models[file][1] if name not in included]
+    assert sorted(section(lines, "Not selected, but in these files")) == sorted(
+        f"{name}: in {file}" for name, file in extras
+    )
 
 
 def main():
@@ -114,11 +135,15 @@ def main():
     for make_combined in [branch_models, tangled_models, hub_models]:
         folder = make_combined.__name__
         models = write_catalog(folder, structures, singles + make_combined(structures, rng), rng)
-        for keys, excluded in [("ip", set()), ("i\t\x1b[Bxp", first_system)]:
+        for keys, included, excluded in [
+            ("ip", set(systems), set()),
+            ("i\t\x1b[Bxp", set(systems) - first_system, first_system),
+            ("i\t\x1b[Bcp", set(systems) - first_system, set()),
+        ]:
             started = time.monotonic()
             printed = run_picker(folder, keys)
             print(f"{folder}: {len(models)} models, {time.monotonic() - started:.2f} s")
-            check(printed, models, set(systems) - excluded, excluded)
+            check(printed, models, included, excluded)
             assert (CUT_SHORT in printed) == (make_combined is tangled_models)
 
 
