@@ -1,6 +1,5 @@
 // Small generated catalogs, held as plain names so that other tests can judge the program without
 // relying on its own reading of them.
-import arrays
 import random { Rng }
 import ./catalog { Catalog }
 import ./samples
@@ -33,21 +32,32 @@ pub data DrawnFile { first: u8, others: [u8?; 3], lod: u8, polygons: u16 }
 
 // Draws every choice evenly, where a test's own parameters lean toward 0.
 pub fn Drawn.evenly(edit rng: Rng) -> Drawn {
-  rows = arrays.map([0; 4], _ => DrawnRow {
+  var drawn = Drawn { rows: [even_row(edit rng); 4], files: [even_file(edit rng); 7] }
+  for edit row in drawn.rows[1..] { row = even_row(edit rng) }
+  for edit file in drawn.files[1..] { file = even_file(edit rng) }
+  drawn
+}
+
+fn even_row(edit rng: Rng) -> DrawnRow {
+  DrawnRow {
     is_paired: rng.below(2) == 0,
     synonym: byte(edit rng),
     regions: [byte(edit rng), byte(edit rng)],
     systems: [byte(edit rng), byte(edit rng)],
-  })
+  }
+}
 
-  files = arrays.map([0; 7], _ => DrawnFile {
+fn even_file(edit rng: Rng) -> DrawnFile {
+  DrawnFile {
     first: byte(edit rng),
-    others: arrays.map([0; 3], _ => if rng.below(2) == 0 { some(byte(edit rng)) } else { none }),
+    others: [maybe_byte(edit rng), maybe_byte(edit rng), maybe_byte(edit rng)],
     lod: byte(edit rng),
     polygons: u16(rng.below(5000)),
-  })
+  }
+}
 
-  Drawn { rows, files }
+fn maybe_byte(edit rng: Rng) -> u8? {
+  if rng.below(2) == 0 { byte(edit rng) } else { none }
 }
 
 fn byte(edit rng: Rng) -> u8 { u8(rng.below(256)) }
