@@ -21,7 +21,7 @@
 - Typing a search moves both trees to their roots, so that it covers the whole catalog.
 - The cursor among the structures goes back to the first whenever the region, the system, the side or the search changes.
 - Branches and structures are in the catalog's order, and the printed files are in order of name.
-- It starts at the finest level of detail. Changing the level isn't a step that u undoes.
+- It starts at the finest level of detail that the catalog has. Only d changes the level, and that isn't a step that u undoes.
 - The selection isn't saved, so q asks first if anything is marked. Ctrl-C quits at once and prints nothing.
 - Names in the catalog are compared without regard to case, but file names are compared exactly.
 - A catalog is refused if it lists a structure or a file twice (even once as a pair and once by itself), if a model names an unknown structure, a pair without its side or one structure twice, or if a name has a control character.

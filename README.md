@@ -61,13 +61,34 @@ A catalog is a folder with two UTF-8 CSV files, as in sample/. Other columns are
 Structures mustn't overlap each other. If one has parts, as the quadriceps does, make it a branch, and list its parts in its combined model. The picker takes the catalog's word for what's in a file, and doesn't open it.
 
 ## What's proved
-For any models and any selection, and even if the search is cut short:
+The proofs are about calls that return. They don't rule out a panic, after which the screen goes back to how it was before that key.
+
+**The list.** After any keys, its files are those worked out from the current selection and level, and its text is made from those files. For any catalog, and even if the search is cut short:
 - No structure is in two of the chosen files.
 - No chosen file has anything that's excluded, and each has something that's included.
-- The missing structures are exactly those that are included and in no chosen file.
+- The missing structures are exactly those that are included and in no chosen file, each once.
 - Every model of a missing structure has something excluded, or overlaps a chosen file.
 - The total is the sum of the chosen files' polygons.
+- The reason that's found for a missing structure is true.
 
-Including a branch is also proved to lift no exclusion, to leave none of its structures unmarked, and to change nothing outside it.
+The text that's printed is that of the list that you ended with, at most once, and never after an interruption. That the text describes the files correctly, that the preview draws it, and that no other list is better are only tested.
 
-The rest is only tested: reading the catalog, finding a branch's structures, searching, the keys and the screen, and turning the chosen files into the printed text. That the list is the best one is tested against trying every set of files, on small catalogs. test/large.py runs the built program on 9,600 structures and over 30,000 files.
+**Marking.**
+- In a tree, i, x and c mark exactly the structures that are under both the region and the system, on the chosen side and found by the search, except that i leaves exclusions in place. No key there but c lifts an exclusion, apart from undoing it.
+- Marking one structure changes no other.
+- Only i, x, c and u change the selection. Each change is one step to undo, and undoing it restores the selection exactly.
+- It starts with nothing marked, at the catalog's finest level. Only d changes the level, and that's not a step to undo.
+- A new search moves both trees to their roots.
+- q alone never quits with anything marked.
+
+Which words match a search, which branches a structure is under, which panel gets a key, which row has the cursor, and which level comes next are only tested. So is that u, d and typing a search reach the code that's proved for them.
+
+**The catalog.** In one that's accepted, no two structures or files have the same name, and each model has at least one structure, all of them known and none twice. That it says what the CSV files say, that a good one is accepted, and that a name isn't both paired and unpaired are only tested.
+
+## What's tested
+- src/keys.tests presses generated keys on generated catalogs, in the program and in a plain twin that keeps its own marks, level, history and position. After each key it compares all four panels. It leaves out Page Up, Page Down and the mouse, which are the widget library's.
+- src/judge.tests checks every line of a list, and that it's the best, by trying every set of files. That's on catalogs of up to 8 structures and 7 files. The search by itself is also tried on tangles of 18 files.
+- src/main.tests checks the exit codes, and that the terminal is put back.
+- test/large.py runs the built program on 9,600 structures and over 30,000 files, and checks the rules on what it prints. Nothing checks that those lists are the best, or how good a list is when the search is cut short.
+
+Indexes and arithmetic that the compiler can't prove safe are checked at run time.
