@@ -52,6 +52,13 @@ test "a structure can't be listed both as a pair and by itself" {
     == `structures.csv:3: "FEMUR" is listed twice`
 }
 
+test "a structure's name can't have a semicolon, which would make it two names in a model" {
+  rows = "Tibial nerve,no,Leg,Nerves,\nDeep branch,no,Arm,Nerves,\n"
+    + "Tibial nerve; deep branch,no,Leg,Nerves,"
+  expect structure_mistake(rows)
+    == `structures.csv:4: "name" can't have a semicolon, since that separates names in models.csv`
+}
+
 test "a model has one structure or several, at a level of detail" {
   catalog = with_models("a.glb,2,500,Sacrum; femur (left)\nb.glb,0,4294967295,Sacrum")
   expect catalog.models[0] == Model { file: "a.glb", lod: 2, polygons: 500, structures: [0, 2] }
