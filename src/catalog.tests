@@ -66,6 +66,19 @@ test "a model has one structure or several, at a level of detail" {
   expect catalog.lods() == [0, 2]
 }
 
+test "a model that gives the name of a structure has just that one, whatever is in the name" {
+  middle = Char(u8(each(32..127)))
+  name = each("A{middle}B", "A{middle}", "{middle}B")
+  cell = "\"{name.replace(`"`, `""`)}\""
+  structures = "A,no,Leg,Bones,\nB,no,Leg,Bones,\n{cell},no,Leg,Bones,"
+  if structure_mistake(structures) != "accepted" {
+    expect middle is ';' or name.trim() is "A" | "B"
+    return
+  }
+
+  expect from_rows(structures, "a.glb,0,1,{cell}").models[0].structures == [2]
+}
+
 test "a model has to say exactly what it contains" {
   expect model_mistake("a.glb,0,5,") == `models.csv:2: "contains" is blank`
   expect model_mistake("a.glb,0,5,Femer") == `models.csv:2: "Femer" isn't a name in structures.csv`
