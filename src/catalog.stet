@@ -81,6 +81,10 @@ fn Catalog.add_structures(edit self, row: Row) {
   claim @models == old @models and @structures.size >= old @structures.size
 
   base_name = row.name("name")
+  if base_name.has(';') {
+    fail row.mistake("\"name\" can't have a semicolon, since that separates names in {models_file}")
+  }
+
   synonyms = row.items("synonyms")
   regions = place(edit @regions, row, "region")
   systems = place(edit @systems, row, "system")
