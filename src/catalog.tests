@@ -52,6 +52,14 @@ test "a structure can't be listed both as a pair and by itself" {
     == `structures.csv:3: "FEMUR" is listed twice`
 }
 
+test "a no-break space doesn't make a second structure, or a second branch" {
+  expect structure_mistake("Hip bone,no,Leg,Bones,\nHip\u{a0}bone,no,Pelvis,Bones,")
+    == "structures.csv:3: \"Hip\u{a0}bone\" is listed twice"
+
+  catalog = with_structures("Femur,no,Lower limb,Bones,\nTibia,no,Lower\u{a0}limb,Bones,")
+  expect catalog.regions.branches.map(branch => branch.name) == ["Whole body", "Lower limb"]
+}
+
 test "a structure's name can't have a semicolon, which would make it two names in a model" {
   rows = "Tibial nerve,no,Leg,Nerves,\nDeep branch,no,Arm,Nerves,\n"
     + "Tibial nerve; deep branch,no,Leg,Nerves,"
