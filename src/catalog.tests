@@ -1,4 +1,5 @@
 import ./samples { from_rows }
+import ./search { Keywords, Query }
 import ./sheet { Mistake }
 
 fn with_structures(rows: Str) -> Catalog { from_rows(rows, "") }
@@ -58,6 +59,26 @@ test "a no-break space doesn't make a second structure, or a second branch" {
 
   catalog = with_structures("Femur,no,Lower limb,Bones,\nTibia,no,Lower\u{a0}limb,Bones,")
   expect catalog.regions.branches.map(branch => branch.name) == ["Whole body", "Lower limb"]
+}
+
+test "spellings that read the same are one name, wherever names are compared" {
+  space = each(" ", "  ", "\u{a0}", "\u{2009}", "\u{3000}", " \u{200b} ")
+  unseen = each("", "\u{ad}", "\u{200b}", "\u{2060}", "\u{feff}")
+  odd = "{unseen}HIP{space}bo{unseen}ne{unseen}"
+  (first, second) = each((Text("Hip bone"), odd), (odd, Text("Hip bone")))
+
+  expect structure_mistake("{first},no,Leg,Bones,\n{second},no,Leg,Bones,")
+    .ends_with("is listed twice")
+
+  // A space that's there or not can be seen, so "Hipbone" is another name.
+  catalog = from_rows(
+    "{first},yes,{first},{first},\nHipbone,no,{second},{second},",
+    "a.glb,0,1,{second} (right)",
+  )
+
+  expect catalog.models[0].structures == [1]
+  expect catalog.regions.branches.size == 2 and catalog.systems.branches.size == 2
+  expect Query.new(second).matches(Keywords.new(catalog.structures[0], catalog))
 }
 
 test "a structure's name can't have a semicolon, which would make it two names in a model" {
