@@ -2,6 +2,7 @@
 // structures are in each model file.
 import unicode
 import ./sheet { Row }
+import ./spelling
 import ./tree { Tree }
 
 pub const structures_file = "structures.csv"
@@ -34,7 +35,7 @@ pub type Catalog {
   by_name: Map<Text, Size> = Map(),
 }
   // The rules on the list are about positions. These make them true of the names that she reads.
-  claim every id, structure in @structures { @by_name.get(unicode.name_key(structure.name)) == id }
+  claim every id, structure in @structures { @by_name.get(spelling.key(structure.name)) == id }
   claim every _, id in @by_name { id < @structures.size }
   claim every i in 0..@models.size {
     every j in 0..i { @models[i].file != @models[j].file }
@@ -56,7 +57,7 @@ pub fn parse(structures_csv: Str, models_csv: Str) -> Catalog {
   var names = Set<Text>()
   for row in sheet.rows(structures_file, structures_csv, headings) {
     name = row.name("name")
-    if not names.add(unicode.name_key(name)) { fail row.mistake("\"{name}\" is listed twice") }
+    if not names.add(spelling.key(name)) { fail row.mistake("\"{name}\" is listed twice") }
     catalog.add_structures(row)
   }
 
@@ -72,7 +73,7 @@ pub fn parse(structures_csv: Str, models_csv: Str) -> Catalog {
   catalog
 }
 
-pub fn Catalog.find(self, name: Str) -> Size? { @by_name.get(unicode.name_key(name)) }
+pub fn Catalog.find(self, name: Str) -> Size? { @by_name.get(spelling.key(name)) }
 
 // Returns the levels of detail that the studio uses, finest first.
 pub fn Catalog.lods(self) -> List<Lod> { Set.of(@models.map(model => model.lod)).keys().sorted() }
@@ -92,7 +93,7 @@ fn Catalog.add_structures(edit self, row: Row) {
     name = if side is some(known) { "{base_name} ({known.name})" } else { base_name }
     if @find(name) is not none { fail row.mistake("\"{name}\" is listed twice") }
 
-    @by_name[unicode.name_key(name)] = @structures.size
+    @by_name[spelling.key(name)] = @structures.size
     @structures.push(Structure { name, side, synonyms, regions, systems })
   }
 }

@@ -4,6 +4,7 @@
 import text_search
 import unicode
 import ./catalog { Catalog, Structure }
+import ./spelling
 import ./tree
 
 // The words that a structure is found by, each with a space before it.
@@ -33,7 +34,7 @@ pub fn Query.matches(self, keywords: Keywords) -> Bool {
 }
 
 fn spaced_words(text: Str) -> List<Text> {
-  folded = text_search.fold(text)
+  folded = text_search.fold(spelling.key(text))
   words =
     unicode.split_where(folded, char => not unicode.is_letter(char) and not unicode.is_digit(char))
   words.filter(word => not word.is_empty()).map(word => " {word}")

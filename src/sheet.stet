@@ -1,6 +1,7 @@
 // Reads a CSV file that people keep in a spreadsheet, and says where its mistakes are.
 import csv
 import unicode
+import ./spelling
 
 pub data Mistake { file: Text, line: Size, message: Text }
 
@@ -16,7 +17,7 @@ pub fn rows(file: Str, text: Str, headings: [Str]) -> List<Row> {
 
 fn read_rows(file: Str, text: Str, headings: [Str]) -> List<Row> {
   var reader = csv.named_reader(text, ','), found = List<Row>()
-  reader.rename_columns(name => unicode.name_key(name))
+  reader.rename_columns(name => spelling.key(name))
   columns = headings.map(heading => {
     reader.names.find_where(name => name == heading)
       else fail Mistake { file, line: 1, message: "there's no column called \"{heading}\"" }

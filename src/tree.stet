@@ -1,5 +1,5 @@
 // A hierarchy of named branches. The catalog has one for body regions and one for organ systems.
-import unicode
+import ./spelling
 
 // A branch is known by its position in `Tree.branches`.
 pub const root = 0
@@ -25,7 +25,7 @@ pub fn Tree.add_path(edit self, names: [Text]) -> List<Size> {
 }
 
 fn Tree.find_or_add_child(edit self, parent: Size, name: Str) -> Size {
-  key = (parent, unicode.name_key(name))
+  key = (parent, spelling.key(name))
   if @by_name.get(key) is some(known) { return known }
 
   child = @branches.size
