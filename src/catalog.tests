@@ -53,6 +53,13 @@ test "a structure can't be listed both as a pair and by itself" {
     == `structures.csv:3: "FEMUR" is listed twice`
 }
 
+test "a structure can't be listed both by itself and with a side that's written in its name" {
+  sided = each("Femur (left)", "FEMUR (Right)")
+  (first, second) = each(("Femur", sided), (sided, "Femur"))
+  expect structure_mistake("{first},no,Leg,Bones,\n{second},no,Knee,Bones,")
+    == "structures.csv:3: \"{second}\" is listed twice"
+}
+
 test "a no-break space doesn't make a second structure, or a second branch" {
   expect structure_mistake("Hip bone,no,Leg,Bones,\nHip\u{a0}bone,no,Pelvis,Bones,")
     == "structures.csv:3: \"Hip\u{a0}bone\" is listed twice"
