@@ -37,6 +37,7 @@ pub type Catalog {
   // The rules on the list are about positions. These make them true of the names that she reads.
   claim every id, structure in @structures { @by_name.get(spelling.key(structure.name)) == id }
   claim every _, id in @by_name { id < @structures.size }
+  claim has_no_side_of_another(@structures)
   claim every i in 0..@models.size {
     every j in 0..i { @models[i].file != @models[j].file }
   }
@@ -48,6 +49,20 @@ spec fn Model.has_known_structures(self, structure_count: Int) -> Bool {
     and every id in @structures { id < structure_count }
     and every at in 1..@structures.size { @structures[at - 1] < @structures[at] }
 }
+
+// Whether no name is one side of another, as "Femur (left)" is of "Femur". If both were listed, the
+// same bone could be in two files.
+spec fn has_no_side_of_another(structures: [Structure]) -> Bool {
+  every i, whole in structures {
+    every j, part in structures {
+      every side: Side {
+        i == j or spelling.key(part.name) != spelling.key(with_side(whole.name, side))
+      }
+    }
+  }
+}
+
+fn with_side(name: Str, side: Side) -> Text { "{name} ({side.name})" }
 
 pub fn parse(structures_csv: Str, models_csv: Str) -> Catalog {
   var catalog = Catalog { regions: Tree.new("Whole body"), systems: Tree.new("All systems") }
@@ -90,7 +105,7 @@ fn Catalog.add_structures(edit self, row: Row) {
   regions = place(edit @regions, row, "region")
   systems = place(edit @systems, row, "system")
   for side in sides(row) {
-    name = if side is some(known) { "{base_name} ({known.name})" } else { base_name }
+    name = if side is some(known) { with_side(base_name, known) } else { base_name }
     if @find(name) is not none { fail row.mistake("\"{name}\" is listed twice") }
 
     @by_name[spelling.key(name)] = @structures.size
