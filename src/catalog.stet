@@ -33,11 +33,18 @@ pub type Catalog {
   pub readonly structures: List<Structure> = [],
   pub readonly models: List<Model> = [],
   by_name: Map<Text, Size> = Map(),
+  // The keys that each structure's name would have with a side after it.
+  side_keys: Set<Text> = Set(),
 }
   // The rules on the list are about positions. These make them true of the names that she reads.
   claim every id, structure in @structures { @by_name.get(spelling.key(structure.name)) == id }
   claim every _, id in @by_name { id < @structures.size }
   claim has_no_side_of_another(@structures)
+  claim every structure in @structures {
+    every side: Side {
+      @side_keys.has(spelling.key(with_side(structure.name, side)))
+    }
+  }
   claim every i in 0..@models.size {
     every j in 0..i { @models[i].file != @models[j].file }
   }
@@ -67,14 +74,7 @@ fn with_side(name: Str, side: Side) -> Text { "{name} ({side.name})" }
 pub fn parse(structures_csv: Str, models_csv: Str) -> Catalog {
   var catalog = Catalog { regions: Tree.new("Whole body"), systems: Tree.new("All systems") }
   headings = ["name", "paired", "region", "system", "synonyms"]
-
-  // If "Femur" were listed both as a pair and by itself, the same bone could be in two files.
-  var names = Set<Text>()
-  for row in sheet.rows(structures_file, structures_csv, headings) {
-    name = row.name("name")
-    if not names.add(spelling.key(name)) { fail row.mistake("\"{name}\" is listed twice") }
-    catalog.add_structures(row)
-  }
+  for row in sheet.rows(structures_file, structures_csv, headings) { catalog.add_structures(row) }
 
   var files = Set<Text>()
   for row in sheet.rows(models_file, models_csv, ["file", "lod", "polygons", "contains"]) {
@@ -106,11 +106,20 @@ fn Catalog.add_structures(edit self, row: Row) {
   systems = place(edit @systems, row, "system")
   for side in sides(row) {
     name = if side is some(known) { with_side(base_name, known) } else { base_name }
-    if @find(name) is not none { fail row.mistake("\"{name}\" is listed twice") }
+    if @lists_any_of(name) { fail row.mistake("\"{base_name}\" is listed twice") }
 
+    _ = @side_keys.add(spelling.key(with_side(name, :left)))
+    _ = @side_keys.add(spelling.key(with_side(name, :right)))
     @by_name[spelling.key(name)] = @structures.size
     @structures.push(Structure { name, side, synonyms, regions, systems })
   }
+}
+
+// Whether it has this structure, a side of it, or the whole that it's a side of.
+fn Catalog.lists_any_of(self, name: Str) -> Bool {
+  @find(name) is not none
+    or Side.all.any(side => @find(with_side(name, side)) is not none)
+    or @side_keys.has(spelling.key(name))
 }
 
 fn sides(row: Row) -> List<Side?> {
