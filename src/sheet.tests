@@ -24,3 +24,7 @@ test "a name can't hold a control character" {
   expect only_row("name\n\"Fe\nmur\"").name("name") fails Mistake { line: 2, .. }
   expect only_row("name\nTibia; \x1b[2JFemur").items("name") fails Mistake { line: 2, .. }
 }
+
+test "two other columns may have the same heading" {
+  expect only_row("Notes,name,notes\nold,Femur,new").name("name") == "Femur"
+}
