@@ -28,3 +28,23 @@ test "a name can't hold a control character" {
 test "two other columns may have the same heading" {
   expect only_row("Notes,name,notes\nold,Femur,new").name("name") == "Femur"
 }
+
+test "only the columns that are asked for decide what's read" (choices: [u8; 5]) {
+  pool: [Str] = ["notes", "name", "Notes", "", " ", " NAME", "names"]
+  headings = choices.map(choice => pool[choice % pool.size])
+  text = "{headings.join(",")}\n0,1,2,3,4"
+  is_wanted = headings.map(heading => heading is "name" | " NAME")
+  if is_wanted.count(each => each) == 1 {
+    expect only_row(text).whole_number("name", 4) == is_wanted.find(true)
+  } else {
+    expect only_row(text) fails Mistake { line: 1, .. }
+  }
+}
+
+test "a row with too few or too many cells is refused, since they may be in the wrong columns" {
+  expect only_row("name,notes\n{each("Femur", "Femur,old,new")}") fails Mistake {
+    file: "a.csv",
+    line: 2,
+    message: "a row has a different number of cells than the header",
+  }
+}
