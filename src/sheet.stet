@@ -16,14 +16,24 @@ pub fn rows(file: Str, text: Str, headings: [Str]) -> List<Row> {
 }
 
 fn read_rows(file: Str, text: Str, headings: [Str]) -> List<Row> {
-  var reader = csv.named_reader(text, ','), found = List<Row>()
-  reader.rename_columns(name => spelling.key(name))
+  // A `named_reader` would refuse a heading that's repeated among the other columns.
+  var reader = csv.reader(text, ','), found = List<Row>()
+  names = if reader.next() { reader.row.map(name => spelling.key(name)) } else { [] }
   columns = headings.map(heading => {
-    reader.names.find_where(name => name == heading)
+    if names.count(name => name == heading) > 1 {
+      fail Mistake { file, line: 1, message: "two columns are called \"{heading}\"" }
+    }
+
+    names.find_where(name => name == heading)
       else fail Mistake { file, line: 1, message: "there's no column called \"{heading}\"" }
   })
 
   while reader.next() {
+    if reader.row.size != names.size {
+      message = "a row has a different number of cells than the header"
+      fail Mistake { file, line: reader.line, message }
+    }
+
     var cells = Map<Text, Text>()
     for at, heading in headings { cells[heading] = unicode.trim(reader.row[columns[at]]) }
     if cells.any((_, cell) => not cell.is_empty()) {
