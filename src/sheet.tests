@@ -48,3 +48,7 @@ test "a row with too few or too many cells is refused, since they may be in the 
     message: "a row has a different number of cells than the header",
   }
 }
+
+test "a mistake in the headings has their line, even after blank lines" {
+  expect only_row("\n\n{each("title", "name,Name")}\n") fails Mistake { line: 3, .. }
+}
