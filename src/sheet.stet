@@ -21,11 +21,14 @@ fn read_rows(file: Str, text: Str, headings: [Str]) -> List<Row> {
   names = if reader.next() { reader.row.map(name => spelling.key(name)) } else { [] }
   columns = headings.map(heading => {
     if names.count(name => name == heading) > 1 {
-      fail Mistake { file, line: 1, message: "two columns are called \"{heading}\"" }
+      fail Mistake { file, line: reader.line, message: "two columns are called \"{heading}\"" }
     }
 
-    names.find_where(name => name == heading)
-      else fail Mistake { file, line: 1, message: "there's no column called \"{heading}\"" }
+    names.find_where(name => name == heading) else fail Mistake {
+      file,
+      line: reader.line,
+      message: "there's no column called \"{heading}\"",
+    }
   })
 
   while reader.next() {
