@@ -67,6 +67,12 @@ pub fn totals(chosen: [File]) -> Text {
 // Leaves one space between words.
 pub fn squeezed(line: Str) -> Text { line.words().list().join(" ") }
 
+// Returns the keys that a notice names, in order.
+pub fn advised_keys(notice: Str) -> Text {
+  words = notice.words().map(word => Text(word.trim_chars(ascii_set(",."))))
+  words.filter(word => word.size == 1 and word[0].is_letter()).join("")
+}
+
 fn is_in(name: Str, files: [File]) -> Bool {
   files.any(file => file.contains.any(each => each == name))
 }

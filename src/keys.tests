@@ -84,6 +84,16 @@ fn play(drawn: Drawn, choices: [u8]) {
     frame = picker.press(bytes_of(key))
     expect not picker.session.has_quit() and not picker.app.wants_print
     expect_agreement(frame, picker.app, model)
+    expect_harmless_advice(picker.app.notice, model)
+  }
+}
+
+// Doing as a notice says never loses anything that she included.
+fn expect_harmless_advice(notice: Str, model: Twin) {
+  var advised = copy model
+  for letter in judge.advised_keys(notice).chars { advised.press(:char(letter)) }
+  for part in model.known.parts {
+    if model.mark_of(part) is :included { expect advised.mark_of(part) == :included }
   }
 }
 

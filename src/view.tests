@@ -100,16 +100,10 @@ test "an excluded system stays out, whichever comes first" {
   expect list.contains("Popliteal vein (left): only in models with something excluded")
 }
 
-// Returns the keys that a notice names, in order.
-fn advised_keys(notice: Str) -> Text {
-  words = notice.words().map(word => Text(word.trim_chars(ascii_set(",."))))
-  words.filter(word => word.size == 1 and word[0].is_letter()).join("")
-}
-
 test "doing as the notice says about exclusions doesn't lose what she has just included" {
   var desk = Desk.new()
   _ = desk.press("/nervous\tx/knee\ti")
-  expect desk.press(advised_keys(desk.app.notice)).contains("40 included, 3 excluded")
+  expect desk.press(judge.advised_keys(desk.app.notice)).contains("40 included, 3 excluded")
 }
 
 test "clearing a branch, or including one structure, lifts an exclusion" {
