@@ -101,7 +101,7 @@ pub fn App.mark_branch(edit self, mark: Mark) {
   count = (listed.size - kept).with_noun("structure", "structures")
   @notice = "{past_tense(mark)} {count}."
   if kept > 0 {
-    @notice.add(" Still excluded: {kept}. Press c to clear them.")
+    @notice.add(" Still excluded: {kept}. Press c then i to include them.")
   }
 
   @change_selection(next)

@@ -92,7 +92,9 @@ test "what's reached by region and again by system is listed once" {
 test "an excluded system stays out, whichever comes first" {
   var desk = Desk.new()
   screen = desk.press("\t{to_nervous}x{home}{back_tab}{to_knee}i")
-  expect screen.contains("Included 36 structures. Still excluded: 4. Press c to clear them.")
+  expect screen.contains(
+    "Included 36 structures. Still excluded: 4. Press c then i to include them."
+  )
 
   list = desk.app.shot.report.join("\n")
   expect list == report_after("{to_knee}i{home}\t{to_nervous}x")
