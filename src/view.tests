@@ -295,6 +295,12 @@ test "the preview scrolls sideways, to show what a file contains" {
   expect screen_after("{keys}{right}{left}{left}") == screen_after(keys)
 }
 
+test "the preview doesn't scroll past the end of a line that isn't ASCII" {
+  name = "Передняя крестообразная связка"
+  var desk = Desk.with_catalog(samples.from_rows("{name},no,Leg,Ligaments,", "a.glb,0,1,{name}"))
+  expect desk.press("i{back_tab}{right.repeat(9)}").contains("│азная связка")
+}
+
 test "the preview scrolls back when the totals change" {
   expect screen_after("/acl\ri\t{right}{right}u").contains("Total: 0 files")
 }
