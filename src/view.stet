@@ -1,4 +1,5 @@
 // What the screen shows, and what each key does.
+import unicode
 import extra/term_ui as ui
 import extra/tui { Run, Style }
 import ./app { App, Shot }
@@ -240,8 +241,9 @@ fn asset_panel(shot: Shot, edit column: Size) {
       row => ui.label(shot.report[row], first_column: column),
     )
     if ui.is_pressed(:left) { column = max(column - sideways_step, 0) }
-    if ui.is_pressed(:right) and shot.report.any(line => line.size > column + sideways_step) {
-      column += sideways_step
+    if ui.is_pressed(:right) {
+      next = column + sideways_step
+      if shot.report.any(line => unicode.display_width(line) > next) { column = next }
     }
   })
 }
