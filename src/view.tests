@@ -124,6 +124,13 @@ test "a structure with no model is flagged once it's included" {
   expect beside(screen, "[+] Anterolateral ligament (right)") == "ALL missing"
 }
 
+test "a long name keeps its side on an ordinary terminal" {
+  rows = "Descending branch of lateral circumflex femoral artery,yes,Knee,Arteries,"
+  var desk = Desk.with_catalog(samples.from_rows(rows, ""))
+  screen = desk.press("")
+  expect screen.contains("(left)") and screen.contains("(right)")
+}
+
 test "marking where there's nothing changes nothing" {
   expect screen_after("{down}\t{to_ligaments}i\ti").contains("0 included, 0 excluded")
 }
