@@ -131,6 +131,23 @@ test "a long name keeps its side on an ordinary terminal" {
   expect screen.contains("(left)") and screen.contains("(right)")
 }
 
+test "a row has a name's start and its side at any width, and the whole name if there's room" {
+  name = "Vein {each("e", "静").repeat(each(1..50))}"
+  rows = "{name},yes,Knee,Veins,{each("", "a synonym")}"
+  columns = each(50, 61, 80)
+  var desk = Desk.with_catalog(samples.from_rows(rows, ""), (columns, 12))
+
+  // Once they're included, the word "missing" takes some of the room.
+  for keys in ["", "i"] {
+    screen = desk.press(keys)
+    for at, side in ["(left)", "(right)"] {
+      row = screen.lines()[2 + at]
+      expect row.contains("] Vein ") and row.contains(side)
+      expect row.contains("{name} {side}") or name.size > columns * 64 / 100 - 24
+    }
+  }
+}
+
 test "marking where there's nothing changes nothing" {
   expect screen_after("{down}\t{to_ligaments}i\ti").contains("0 included, 0 excluded")
 }
