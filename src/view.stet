@@ -221,12 +221,24 @@ fn structure_panel(edit app: App) {
 
 fn structure_row(id: Size, shot: Shot) {
   structure = shot.studio.structures[id]
-  synonyms = Run { text: "  {structure.synonyms.join(", ")}", style: muted }
   ui.row(gap: 1, () => {
     mark_box([id], shot.selection.marks)
-    ui.styled_text([Run { text: structure.name }, synonyms], wraps: false, width: :fill)
+    ui.with_size(height: :fixed(1), (columns, _) => {
+      // The last column has an ellipsis if the synonyms don't fit.
+      name = Run { text: shortened(structure.name, columns - 1) }
+      synonyms = Run { text: "  {structure.synonyms.join(", ")}", style: muted }
+      ui.styled_text([name, synonyms], wraps: false)
+    })
+
     if shot.plan.assets.missing.has(id) { ui.label("missing", style: warning) }
   })
+}
+
+// Cuts a name that's too wide before its last word, which is what tells left from right.
+fn shortened(name: Str, columns: Int) -> Text {
+  (start, some(last)) = name.cut_last(' ') else return name
+  room = columns - unicode.display_width(last) - 1
+  if room > 0 { "{unicode.truncate(start, room)} {last}" } else { name }
 }
 
 fn asset_panel(shot: Shot, edit column: Size) {
