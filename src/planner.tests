@@ -1,3 +1,4 @@
+import random
 import ./samples
 
 const knee_bones: List<Text> = ["Femur (left)", "Patella (left)", "Tibia (left)", "Fibula (left)"]
@@ -92,4 +93,44 @@ test "a plan that's cut short still covers each structure that has a file of its
   list = plan(models, marks, 0, steps / 4).assets
   expect faults(list.files.map(file => models[file]), marks, 0) is not none
   expect list.missing.all(id => models.all(model => model.structures != [id]))
+}
+
+// Returns 30 combined models among 24 structures, and files of their own for the first structures.
+fn tangle(seed: Int, single_count: Size) -> List<Model> {
+  var rng = random.new(u64(seed))
+  var contents = List.filled_by(30, _ => {
+    Set.of(List.filled_by(2 + rng.below(3), _ => Size(rng.below(24)))).keys().sorted()
+  })
+
+  for id in 0..single_count { contents.push([id]) }
+  contents.map(structures => {
+    Model { file: "", lod: Lod(rng.below(3)), polygons: u32(rng.below(5000)), structures }
+  })
+}
+
+// Checks that the plan is no worse than one with no search, and that no model would improve it by
+// replacing its structures' own files.
+fn expect_fair_plan(models: [Model], steps: Int) {
+  marks = [Mark.included; 24]
+  chosen = plan(models, marks, 0, steps).assets.files.map(file => models[file])
+  var rivals: List<List<Model>> = [plan(models, marks, 0, 0).assets.files.map(file => models[file])]
+  for model in models {
+    in_the_way = chosen.filter(file => file.structures.any(id => model.structures.has(id)))
+    if in_the_way.all(file => file.structures.size == 1) {
+      rivals.push(chosen.filter(file => not in_the_way.has(file)) + [model])
+    }
+  }
+
+  own = faults(chosen, marks, 0) else panic("the plan breaks a rule")
+  for other in rivals.filter_map(rival => faults(rival, marks, 0)) { expect own <= other }
+}
+
+test "a plan that's cut short misses no easy gain" {
+  models = tangle(each(0..60), each(0, 16, 24))
+  for steps in 0..3000 by 250 { expect_fair_plan(models, steps) }
+}
+
+// About one tangle in 20,000 does this at any number of steps, so this one was found by a search.
+test "a combined model is used if a search that's cut short leaves room for it" {
+  expect_fair_plan(tangle(5777, 24), 2232)
 }
