@@ -11,6 +11,8 @@ const escape = "\x1b"
 const home = "\x1b[H"
 const end = "\x1b[F"
 const back_tab = "\x1b[Z"
+const page_up = "\x1b[5~"
+const page_down = "\x1b[6~"
 
 // These start at the root of the tree that has the focus.
 const to_knee = "{down}{down}{down}{right}{down}{down}"
@@ -210,6 +212,26 @@ test "the cursor goes back too if the next branch has the same name as the last"
 
 test "the cursor stays put when she marks, undoes or changes the level" {
   expect screen_after("\t\t{down}{down}xudi").contains("Included Brain.")
+}
+
+// Columns and rows count from 1.
+fn click(column: Int, row: Int) -> Text { "\x1b[<0;{column};{row}M\x1b[<0;{column};{row}m" }
+
+test "after a click or a page key, i marks the row that she moved to" {
+  (keys, marked) = each(
+    (click(40, 5), "Brain"),
+    ("\t\t{down}{click(10, 4)}", "3 structures"),
+    ("/kneecap{click(40, 4)}", "Patella (right)"),
+    ("\t\t{page_down}", "Atrium (right)"),
+    ("\t\t{page_down}{page_down}{page_up}", "Atrium (right)"),
+    ("{page_down}", "4 structures"),
+  )
+
+  expect screen_after("{keys}i").contains("Included {marked}.")
+}
+
+test "a click doesn't reach the panels behind the question about quitting" {
+  expect screen_after("\t\tiq{click(10, 5)}xn") == screen_after("\t\tiqn")
 }
 
 test "a search covers the whole catalog, and its letters aren't commands" {
