@@ -167,7 +167,16 @@ fn tree_panel(edit app: App, axis: Axis) {
 
   // A key in a tree marks what's on show, in the one way that `mark_branch` proves.
   claim never uses App.mark_structure
+  claim pressed_mark called
   claim after pressed_mark returned some(mark) { App.mark_branch(_, mark) called }
+
+  // It gives no other mark, and uses the side and the search that she was looking at.
+  claim before App.mark_branch(marked, mark) {
+    last pressed_mark returned some(pressed)
+      and mark == pressed
+      and marked.browser.side == old app.browser.side
+      and marked.browser.search_text == old app.browser.search_text
+  }
 
   studio = copy app.shot.studio  // This copies only the pointer.
   hierarchy = axis.tree(studio.value)
@@ -200,6 +209,15 @@ fn branch_title(line: Line, outline: Outline, hierarchy: Tree) -> Text {
 }
 
 fn structure_panel(edit app: App) {
+  // A key here marks at most one structure, which is on show, with that key's mark.
+  claim never uses App.mark_branch
+  claim App.mark_structure.calls.size <= 1
+  claim before App.mark_structure(_, id, mark) {
+    last pressed_mark returned some(pressed)
+      and mark == pressed
+      and (old app).browser.shows((old app).shot.studio.value, id)
+  }
+
   listed = app.browser.listed(app.shot.studio.value)
   title = app.browser.describe(app.shot.studio.value)
 
