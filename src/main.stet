@@ -31,6 +31,11 @@ fn load(folder: Path) -> Catalog {
 // Takes over the terminal, runs the view until it ends, and then puts the terminal back. Standard
 // output is kept for the list, so it can go to a file or a pipe.
 fn run_on_screen(take studio: Catalog) -> (ui.Ending, App) {
+  // It passes on how the screen ended, and the state that her keys left.
+  claim if succeeds {
+    any ui.run<App>(state) returned ending { ending == result.0 and identical(state, result.1) }
+  }
+
   var app = App.new(studio)
   (ending, received) = terminal.take_over_output(() => {
     terminal.full_screen(time_to_stop, screen => with ScreenIo = screen.io() {

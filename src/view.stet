@@ -20,6 +20,13 @@ pub fn show(edit app: App) {
   claim app.shot.selection == old app.shot.selection
     or any ui.is_pressed(key) returned true { key is :char('i' | 'x' | 'c' | 'u') }
 
+  // u and d reach the code that's proved for them.
+  claim not ui.is_pressed(:char('u')) returned true or App.undo called
+  claim not ui.is_pressed(:char('d')) returned true or App.next_lod called
+
+  // p always asks for the list, so that it can't just lose the selection.
+  claim if ui.is_pressed(:char('p')) returned true { app.wants_print }
+
   // A selection is never lost to q alone.
   claim before ui.quit() {
     last App.has_marks returned false
