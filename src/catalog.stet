@@ -78,6 +78,7 @@ pub fn parse(structures_csv: Str, models_csv: Str) -> Catalog {
 
   var files = Set<Text>()
   for row in sheet.rows(models_file, models_csv, ["file", "lod", "polygons", "contains"]) {
+    // This is why a file that `files` lacks differs from every earlier one.
     invariant every known in catalog.models { files.has(known.file) }
 
     model = catalog.read_model(row)
