@@ -38,14 +38,14 @@ For a left knee's ligaments and veins without its nerves, type `/left knee lig` 
       great_saphenous_vein_l_lod0.glb
 
 ## How files are chosen
-Of the lists that double nothing and have nothing excluded, it picks the one that covers most of what you included. Ties go to the fewest structures that you didn't ask for, then the nearest level of detail, then the fewest files, and then the fewest polygons. If the combined models overlap in too many ways to try in a fraction of a second, it uses the best list that it found, and says so.
+Of the lists that double nothing and have nothing excluded, it picks the one that covers most of what you included. Ties go to the fewest structures that you didn't ask for, then the nearest level of detail, then the fewest files, and then the fewest polygons. If the combined models overlap in too many ways to try in about a second, it uses the best list that it found, and says so.
 
 ## The catalog
 A catalog is a folder with two UTF-8 CSV files, as in sample/. Other columns are ignored, and a mistake is reported with its line.
 
 | structures.csv | |
 |-|-|
-| name | `Femur` |
+| name | `Femur`. It can't have a semicolon |
 | paired | `yes` makes two structures, `Femur (left)` and `Femur (right)`. Otherwise write `no` |
 | region | One path or several: `Lower limb/Thigh; Lower limb/Knee` |
 | system | The same: `Skeletal/Bones` |
@@ -75,20 +75,21 @@ The text that's printed is that of the list that you ended with, at most once, a
 
 **Marking.**
 - In a tree, i, x and c mark exactly the structures that are under both the region and the system, on the chosen side and found by the search, except that i leaves exclusions in place. No key there but c lifts an exclusion, apart from undoing it.
-- Marking one structure changes no other.
-- Only i, x, c and u change the selection. Each change is one step to undo, and undoing it restores the selection exactly.
+- Among the structures, a key marks at most one, which is on show, and changes no other.
+- Only i, x, c and u change the selection. Each change is one step to undo, and u restores the selection exactly.
 - It starts with nothing marked, at the catalog's finest level. Only d changes the level, and that's not a step to undo.
 - A new search moves both trees to their roots.
-- q alone never quits with anything marked.
+- q alone never quits with anything marked, and p always asks for the list.
 
-Which words match a search, which branches a structure is under, which panel gets a key, which row has the cursor, and which level comes next are only tested. So is that u, d and typing a search reach the code that's proved for them.
+Which words match a search, which branches a structure is under, which panel gets a key, which branch or row has the cursor, and which level comes next are only tested. So is that each key is listened for, and that typing a search reaches the code that's proved for it.
 
-**The catalog.** In one that's accepted, no two structures or files have the same name, and each model has at least one structure, all of them known and none twice. That it says what the CSV files say, that a good one is accepted, and that a name isn't both paired and unpaired are only tested.
+**The catalog.** In one that's accepted, no two structures or files have the same name, no structure's name is another's with `(left)` or `(right)` after it, and each model has at least one structure, all of them known and none twice. That it says what the CSV files say, that a good one is accepted, and which spellings count as the same name are only tested. Nothing notices one structure that's listed under two different names.
 
 ## What's tested
-- src/keys.tests presses generated keys on generated catalogs, in the program and in a plain twin that keeps its own marks, level, history and position. After each key it compares all four panels. It leaves out Page Up, Page Down and the mouse, which are the widget library's.
+- src/keys.tests presses generated keys on generated catalogs, in the program and in a plain twin that keeps its own marks, level, history and position. After each key it compares all four panels. Page Up, Page Down and clicks have only a few cases, in src/view.tests, and the mouse wheel has none.
 - src/judge.tests checks every line of a list, and that it's the best, by trying every set of files. That's on catalogs of up to 8 structures and 7 files. The search by itself is also tried on tangles of 18 files.
+- src/planner.tests checks that a list whose search was cut short is no worse than one with no search, and that no model would improve it by replacing its structures' own files.
 - src/main.tests checks the exit codes, and that the terminal is put back.
-- test/large.py runs the built program on 9,600 structures and over 30,000 files, and checks the rules on what it prints. Nothing checks that those lists are the best, or how good a list is when the search is cut short.
+- test/large.py runs the built program on 9,600 structures and over 30,000 files, and checks the rules on what it prints. Nothing checks how near those lists are to the best.
 
 Indexes and arithmetic that the compiler can't prove safe are checked at run time.

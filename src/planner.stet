@@ -5,7 +5,7 @@ import ./catalog { Lod, Model }
 import ./packing { Candidate, Score }
 import ./selection { Mark }
 
-// A plan is made after each key, so the search has to stop in a fraction of a second.
+// A plan is made after each key, so the search has to stop within about a second.
 const max_search_steps = 20_000_000
 
 // `is_best` is false if the search was cut short, so that a better list may exist.
