@@ -79,9 +79,9 @@ The text that's printed is that of the list that you ended with, at most once, a
 - Only i, x, c and u change the selection. Each change is one step to undo, and u restores the selection exactly.
 - It starts with nothing marked, at the catalog's finest level. Only d changes the level, and that's not a step to undo.
 - A new search moves both trees to their roots.
-- q alone never quits with anything marked, and p always asks for the list.
+- q alone never quits with anything marked, and p asks for the list.
 
-Which words match a search, which branches a structure is under, which panel gets a key, which branch or row has the cursor, and which level comes next are only tested. So is that each key is listened for, and that typing a search reaches the code that's proved for it.
+Which words match a search, which branches a structure is under, which panel gets a key, which branch or row has the cursor, and which level comes next are only tested. So is that u, d, p and typing a search reach the code that's proved for them.
 
 **The catalog.** In one that's accepted, no two structures or files have the same name, no structure's name is another's with `(left)` or `(right)` after it, and each model has at least one structure, all of them known and none twice. That it says what the CSV files say, that a good one is accepted, and which spellings count as the same name are only tested. Nothing notices one structure that's listed under two different names.
 

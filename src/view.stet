@@ -20,13 +20,6 @@ pub fn show(edit app: App) {
   claim app.shot.selection == old app.shot.selection
     or any ui.is_pressed(key) returned true { key is :char('i' | 'x' | 'c' | 'u') }
 
-  // u and d reach the code that's proved for them.
-  claim not ui.is_pressed(:char('u')) returned true or App.undo called
-  claim not ui.is_pressed(:char('d')) returned true or App.next_lod called
-
-  // p always asks for the list, so that it can't just lose the selection.
-  claim if ui.is_pressed(:char('p')) returned true { app.wants_print }
-
   // A selection is never lost to q alone.
   claim before ui.quit() {
     last App.has_marks returned false
@@ -51,8 +44,7 @@ pub fn show(edit app: App) {
   })
 
   if ui.is_pressed(:char('s'), help: "side") { app.browser.next_side() }
-  if ui.is_pressed(:char('d'), help: "detail") { app.next_lod() }
-  if ui.is_pressed(:char('u'), help: "undo") { app.undo() }
+  detail_and_undo_keys(edit app)
   print_key(edit app)
   if ui.is_pressed(:char('q'), help: "quit") {
     if app.has_marks() { app.is_confirming_quit = true } else { ui.quit() }
@@ -63,7 +55,19 @@ pub fn show(edit app: App) {
   if app.is_confirming_quit { quit_dialog(edit app) }
 }
 
+fn detail_and_undo_keys(edit app: App) {
+  // d and u reach the code that's proved for them.
+  claim not ui.is_pressed(:char('d')) returned true or App.next_lod called
+  claim not ui.is_pressed(:char('u')) returned true or App.undo called
+
+  if ui.is_pressed(:char('d'), help: "detail") { app.next_lod() }
+  if ui.is_pressed(:char('u'), help: "undo") { app.undo() }
+}
+
 fn print_key(edit app: App) {
+  // p asks for the list, so that it can't just lose the selection.
+  claim if ui.is_pressed(:char('p')) returned true { app.wants_print }
+
   if ui.is_pressed(:char('p'), help: "print") {
     app.wants_print = true
     ui.quit()
