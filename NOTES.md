@@ -18,6 +18,7 @@
 5. Every file on my list has something that I included.
 6. The total is the polygons of the listed files, each counted once.
 7. Including a branch never brings back something that I excluded.
+8. With one side chosen, i, x and c never change the mark of a structure that's on the other side, whether or not it's one of a pair.
 
 ## Other rules
 - A structure that isn't paired is on show, and so is marked with its branch, whichever side is chosen.

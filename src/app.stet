@@ -91,6 +91,13 @@ pub fn App.mark_branch(edit self, mark: Mark) {
     if (old self).mark_of(id) == :excluded and mark is not :unmarked { @mark_of(id) == :excluded }
   }
 
+  // Rule 8: with one side chosen, the other side's marks stay as they are.
+  claim every id, structure in (old self).shot.studio.structures {
+    if (old self).browser.side is some(chosen) and structure.side is some(own) and own != chosen {
+      @mark_of(id) == (old self).mark_of(id)
+    }
+  }
+
   claim @can_return_to(old self)
 
   listed = @browser.listed(@shot.studio.value)

@@ -40,6 +40,7 @@ pub type Catalog {
   claim every id, structure in @structures { @by_name.get(spelling.key(structure.name)) == id }
   claim every _, id in @by_name { id < @structures.size }
   claim has_no_side_of_another(@structures)
+  claim every structure in @structures { structure.is_on_named_side() }
   claim every structure in @structures {
     every side: Side {
       @side_keys.has(spelling.key(with_side(structure.name, side)))
@@ -66,6 +67,16 @@ spec fn has_no_side_of_another(structures: [Structure]) -> Bool {
         i == j or spelling.key(part.name) != spelling.key(with_side(whole.name, side))
       }
     }
+  }
+}
+
+// Whether it's on the side that its name ends in, or else on neither and its name ends in neither.
+spec fn Structure.is_on_named_side(self) -> Bool {
+  key = spelling.key(@name)
+  match @side {
+    some(:left) => @name.ends_with(" (left)") or key.ends_with(" (left)")
+    some(:right) => @name.ends_with(" (right)") or key.ends_with(" (right)")
+    none => not key.ends_with(" (left)") and not key.ends_with(" (right)")
   }
 }
 

@@ -11,7 +11,7 @@ import ./twin { Key, Place, Twin }
 import ./view
 
 // There's room for every line of a generated catalog's panels.
-const screen_size = (150, 56)
+const screen_size = (220, 56)
 
 // The keys that do most are here more than once. An a, an e or an l only does anything in a search.
 const keys: List<Key> = "iiixxcdsuu/lae qnyp".char_list().map(letter => Key.char(letter))

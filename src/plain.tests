@@ -7,7 +7,7 @@ import ./samples
 // The names of a branch and those above it, from the top. The root's path is empty.
 pub type Route = List<Text>
 
-// One side of a pair, or a structure that isn't paired, whose `side` is blank.
+// One side of a pair, or a structure that isn't paired. `side` is blank if it's on neither.
 pub data Part { name: Text, side: Text, synonym: Text, regions: List<Route>, systems: List<Route> }
 
 // `contains` is in the order of the parts.
@@ -21,11 +21,22 @@ const synonyms: List<Text> = ["", "axis", "long canal", "ulna"]
 const regions: List<Text> = ["Arm/Joints", "Leg/Joints", "Leg", "Leg/Joints/Knee", "Neck"]
 const systems: List<Text> = ["Skeletal/Long", "Skeletal", "Vessels/Arteries", "Nerves"]
 
+// What may follow a row's name, and the side that it gives a structure that isn't paired.
+const endings: List<(Text, Text)> = [
+  ("", ""),
+  (" (left)", "left"),
+  (" (right)", "right"),
+  (" (LEFT)", "left"),
+  (" left", ""),
+  ("(right)", ""),
+  (" (left) tip", ""),
+]
+
 // With seven files and at most eight structures, every set of files can be tried.
 pub data Drawn { rows: [DrawnRow; 4], files: [DrawnFile; 7] }
 
 // Each number chooses from a list. Choosing one place twice is the same as choosing it once.
-pub data DrawnRow { is_paired: Bool, synonym: u8, regions: [u8; 2], systems: [u8; 2] }
+pub data DrawnRow { is_paired: Bool, ending: u8, synonym: u8, regions: [u8; 2], systems: [u8; 2] }
 
 // A file has from one to four structures.
 pub data DrawnFile { first: u8, others: [u8?; 3], lod: u8, polygons: u16 }
@@ -41,6 +52,7 @@ pub fn Drawn.evenly(edit rng: Rng) -> Drawn {
 fn even_row(edit rng: Rng) -> DrawnRow {
   DrawnRow {
     is_paired: rng.below(2) == 0,
+    ending: byte(edit rng),
     synonym: byte(edit rng),
     regions: [byte(edit rng), byte(edit rng)],
     systems: [byte(edit rng), byte(edit rng)],
@@ -66,17 +78,17 @@ fn byte(edit rng: Rng) -> u8 { u8(rng.below(256)) }
 pub fn Drawn.catalogs(self) -> (Plain, Catalog) {
   var parts = List<Part>(), structure_rows = ""
   for at, row in @rows {
+    (ending, own_side) = endings[row.ending % endings.size]
+    row_name = names[at] + ending
     synonym = synonyms[row.synonym % synonyms.size]
     in_regions = row.regions.map(choice => regions[choice % regions.size])
     in_systems = row.systems.map(choice => systems[choice % systems.size])
     places = "{in_regions.join("; ")},{in_systems.join("; ")}"
-    structure_rows.add(
-      "{names[at]},{if row.is_paired { "yes" } else { "no" }},{places},{synonym}\n"
-    )
+    structure_rows.add("{row_name},{if row.is_paired { "yes" } else { "no" }},{places},{synonym}\n")
 
-    sides: List<Text> = if row.is_paired { ["left", "right"] } else { [""] }
+    sides: List<Text> = if row.is_paired { ["left", "right"] } else { [own_side] }
     for side in sides {
-      name = if row.is_paired { "{names[at]} ({side})" } else { names[at] }
+      name = if row.is_paired { "{row_name} ({side})" } else { row_name }
       parts.push(Part {
         name,
         side,
