@@ -5,7 +5,6 @@
 - **May a combined model bring along a structure that she neither included nor excluded?** The spec forbids only excluded ones. Here it may, but only when that covers more of her selection, and the list names what came along.
 - **What if a structure has no model at her level of detail?** Here the nearest level stands in, and the list says so. The structure isn't called missing.
 - **What does the studio's catalog look like?** The spec gives no format. Here it's two CSV files, which README.md describes.
-- **Can a structure be on one side without being a pair?** Here only `paired` gives a side, so an unpaired "Lingula (left)" is on show, and is marked, when she has chosen the right. The alternative is to let `paired` say left or right.
 - **Is a structure missing if its only models would double something?** The spec calls only those with no model missing. Here these are too, with their reason, and the picker decides which to leave out. The alternative is to ask her.
 - **Should her selection outlive the program?** Here it doesn't, so it's lost at Ctrl-C, or if the list can't be printed, as on a full disk. The alternative is to save it, which needs the right to write a file.
 - **May the catalog's two files be links to somewhere outside its folder?** Here they're refused, since the picker may read only that folder. The alternative is to let it read anywhere.
@@ -21,7 +20,7 @@
 8. With one side chosen, i, x and c never change the mark of a structure that's on the other side, whether or not it's one of a pair.
 
 ## Other rules
-- A structure that isn't paired is on show, and so is marked with its branch, whichever side is chosen.
+- A structure that isn't paired is on one side if its name ends in a space and "(left)" or "(right)", compared as names are. Any other, even "Left ventricle", is on show, and so is marked with its branch, whichever side is chosen. A pair has both sides, whatever its name.
 - A search matches the beginnings of words, in any order, whatever their case and accents. Every word has to match.
 - A search ignores punctuation, so one that has nothing else finds everything.
 - A name that's too wide for its row is cut before its last word, so that its side can be seen.

@@ -58,6 +58,8 @@ A catalog is a folder with two UTF-8 CSV files, as in sample/. Other columns are
 | polygons | A whole number, up to 4294967295 |
 | contains | Every structure in the file: `Femur (left); Patella (left)` |
 
+To list a structure that's on one side only, set `paired` to `no`, and end its name with a space and `(left)` or `(right)`, as in `Lingula (left)`. It's then shown, counted and marked with that side. Any other unpaired structure, even `Left ventricle`, is on show with either side.
+
 Structures mustn't overlap each other. If one has parts, as the quadriceps does, make it a branch, and list its parts in its combined model. The picker takes the catalog's word for what's in a file, and doesn't open it.
 
 ## What's proved
@@ -76,6 +78,7 @@ The text that's printed is that of the list that you ended with, at most once, a
 **Marking.**
 - In a tree, i, x and c mark exactly the structures that are under both the region and the system, on the chosen side and found by the search, except that i leaves exclusions in place. No key there but c lifts an exclusion, apart from undoing it.
 - Among the structures, a key marks at most one, which is on show, and changes no other.
+- So with one side chosen, i, x and c never change the mark of a structure that's on the other.
 - Only i, x, c and u change the selection. Each change is one step to undo, and u restores the selection exactly.
 - It starts with nothing marked, at the catalog's finest level. Only d changes the level, and that's not a step to undo.
 - A new search moves both trees to their roots.
@@ -83,7 +86,7 @@ The text that's printed is that of the list that you ended with, at most once, a
 
 Which words match a search, which branches a structure is under, which panel gets a key, which branch or row has the cursor, and which level comes next are only tested. So is that u, d, p and typing a search reach the code that's proved for them.
 
-**The catalog.** In one that's accepted, no two structures or files have the same name, no structure's name is another's with `(left)` or `(right)` after it, and each model has at least one structure, all of them known and none twice. That it says what the CSV files say, that a good one is accepted, and which spellings count as the same name are only tested. Nothing notices one structure that's listed under two different names.
+**The catalog.** In one that's accepted, no two structures or files have the same name, no structure's name is another's with `(left)` or `(right)` after it, and each model has at least one structure, all of them known and none twice. A structure is on the side that its name ends in, and on neither if it ends in neither. That it says what the CSV files say, that a good one is accepted, and which spellings count as the same name are only tested. Nothing notices one structure that's listed under two different names.
 
 ## What's tested
 - src/keys.tests presses generated keys on generated catalogs, in the program and in a plain twin that keeps its own marks, level, history and position. After each key it compares all four panels. Page Up, Page Down and clicks have only a few cases, in src/view.tests, and the mouse wheel has none.

@@ -76,8 +76,8 @@ pub fn Browser.next_side(edit self) {
   }
 }
 
-// Whether a structure passes the filters that apply in every branch. One that isn't paired, such as
-// the sacrum, belongs to either side.
+// Whether a structure passes the filters that apply in every branch. One that has no side, such as
+// the sacrum, is on show with either.
 fn Browser.passes_filters(self, id: Size, structure: Structure) -> Bool {
   is_on_side = @side is none or structure.side is none or structure.side == @side
   is_on_side and @query.matches(@keywords.value[id])

@@ -11,7 +11,8 @@ pub const models_file = "models.csv"
 pub type Side = left | right
 
 // The left and right versions of a pair are two structures, such as "Femur (left)" and
-// "Femur (right)". `regions` and `systems` have each branch that it's under, at any depth, once.
+// "Femur (right)". One that isn't paired may have a side too, as "Lingula (left)" does. `regions`
+// and `systems` have each branch that it's under, at any depth, once.
 pub data Structure {
   name: Text,
   side: Side?,
@@ -116,8 +117,9 @@ fn Catalog.add_structures(edit self, row: Row) {
   synonyms = row.items("synonyms")
   regions = place(edit @regions, row, "region")
   systems = place(edit @systems, row, "system")
-  for side in sides(row) {
-    name = if side is some(known) { with_side(base_name, known) } else { base_name }
+  for pair_side in pair_sides(row) {
+    name = if pair_side is some(known) { with_side(base_name, known) } else { base_name }
+    side = pair_side else side_in_name(name)
     if @lists_any_of(name) { fail row.mistake("\"{base_name}\" is listed twice") }
 
     _ = @side_keys.add(spelling.key(with_side(name, :left)))
@@ -134,9 +136,17 @@ fn Catalog.lists_any_of(self, name: Str) -> Bool {
     or @side_keys.has(spelling.key(name))
 }
 
-fn sides(row: Row) -> List<Side?> {
+fn pair_sides(row: Row) -> List<Side?> {
   is_paired = row.cell("paired").to_bool() else fail row.mistake("\"paired\" has to be yes or no")
   if is_paired { [Side.left, Side.right] } else { [none] }
+}
+
+// A structure that isn't paired is on one side if its name ends in that side.
+fn side_in_name(name: Str) -> Side? {
+  key = spelling.key(name)
+  if key.ends_with(" (left)") { return :left }
+  if key.ends_with(" (right)") { return :right }
+  none
 }
 
 // Adds a cell's paths, such as "Leg/Thigh; Leg/Knee", and returns the branches along them.

@@ -26,6 +26,23 @@ test "a pair is two structures, which are found whatever their case" {
   expect catalog.find("FEMUR (right)") == 1 and catalog.find("Femur") is none
 }
 
+test "only the ending of its name gives an unpaired structure a side, and a pair has both" {
+  (name, side) = each<(Str, Side?)>(
+    ("Lingula (left)", :left),
+    ("Middle lobe\u{a0}(Ri\u{ad}ght)\u{200b}", :right),
+    ("Lobe (left) (right)", :right),
+    ("Left ventricle", none),
+    ("Lingula(left)", none),
+    ("Lingula ( left )", none),
+    ("(left)", none),
+    ("\u{200b}", none),
+  )
+
+  expect with_structures("{name},no,Left (left),Lungs,lobe (left)").structures[0].side == side
+  expect with_structures("{name},yes,Thorax,Lungs,").structures.map(each => each.side)
+    == [Side.left, Side.right]
+}
+
 test "a structure in two regions is under their common parent once" {
   catalog = with_structures("Femur,yes,Leg/Thigh; Leg / Knee,Skeletal/Bones,")
   femur = catalog.structures[0]
