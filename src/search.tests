@@ -1,7 +1,6 @@
 import ./samples
 
-fn found(typed: Str) -> List<Text> {
-  studio = samples.studio()
+fn found(typed: Str, studio: Catalog = samples.studio()) -> List<Text> {
   query = Query.new(typed)
   studio.structures.filter(each => query.matches(Keywords.new(each, studio))).map(each => each.name)
 }
@@ -24,3 +23,16 @@ test "a structure is found by its region and system, but not by the roots that a
 test "the middle of a word isn't a match" { expect found("ear").is_empty() }
 
 test "a blank search finds everything" { expect found(each("", "  ")).size == 77 }
+
+test "a word with an apostrophe is found with it or without it" {
+  studio = samples.from_rows(
+    "Gerdy's tubercle,no,Knee,Bones,\nPatte d'oie,no,Knee,Tendons,\n"
+      + "Adductor canal,no,Thigh,Spaces,Hunter’s canal",
+    "",
+  )
+
+  expect found(each("gerdys", "gerdy", "gerdy's", "gerdy’s"), studio) == ["Gerdy's tubercle"]
+  expect found(each("doie", "oie"), studio) == ["Patte d'oie"]
+  expect found("hunters canal", studio) == ["Adductor canal"]
+  expect found("erdys", studio).is_empty()
+}
