@@ -36,3 +36,24 @@ test "a word with an apostrophe is found with it or without it" {
   expect found("hunters canal", studio) == ["Adductor canal"]
   expect found("erdys", studio).is_empty()
 }
+
+test "wherever a word is, it's found by just the beginnings of its parts and of its bare spelling" {
+  gaps = List.filled_by(4, _ => Text(each("", "'", "’")))
+  word = "{gaps[0]}É{gaps[1]}b{gaps[2]}c{gaps[3]}"
+  row = each(
+    "Z {word} z,no,Z,Z,",
+    "{word},yes,Z,Z,",
+    "Z,no,Z,Z,z; {word}",
+    "Z,no,{word}/Z,Z,",
+    "Z,no,Z,Z; Z/{word},",
+  )
+
+  studio = samples.from_rows(row, "")
+  parts = word.replace("É", "e").replace("’", "'").split('\'').list()
+  for typed in ["e", "eb", "ebc", "b", "bc", "c", "ec", "ebcz", "zebc"] {
+    is_beginning = "ebc".starts_with(typed) or parts.any(part => part.starts_with(typed))
+    expect found(typed, studio).size == if is_beginning { studio.structures.size } else { 0 }
+  }
+
+  expect found(word, studio).size == studio.structures.size
+}

@@ -204,7 +204,8 @@ fn leads_to(branch: Route, route: Route) -> Bool { route.first_items(branch.size
 
 fn is_found(part: Part, search: Str) -> Bool {
   branches = (part.regions + part.systems).flat_map(route => route)
-  known = words("{part.name} {part.synonym} {branches.join(" ")}")
+  text = "{part.name} {part.synonym} {branches.join(" ")}"
+  known = words(text.replace("'", " ")) + words(text.replace("'", ""))
   words(search).all(typed => known.any(word => word.starts_with(typed)))
 }
 
