@@ -23,6 +23,7 @@
 - A structure that isn't paired is on one side if its name ends in a space and "(left)" or "(right)", compared as names are. Any other, even "Left ventricle", is on show, and so is marked with its branch, whichever side is chosen. A pair has both sides, whatever its name.
 - A search matches the beginnings of words, in any order, whatever their case and accents. Every word has to match.
 - A search ignores punctuation, so one that has nothing else finds everything.
+- A word with an apostrophe, straight or curly, is found by the beginning of each of its parts, and of its spelling without the apostrophe: "oie" and "doie" both find "Patte d'oie". In the catalog, "Gerdy's" and "Gerdys" are two names.
 - A name that's too wide for its row is cut before its last word, so that its side can be seen.
 - Typing a search moves both trees to their roots, so that it covers the whole catalog.
 - The cursor among the structures goes back to the first whenever the region, the system, the side or the search changes.

@@ -105,6 +105,11 @@ test "spellings that read the same are one name, wherever names are compared" {
   expect Query.new(second).matches(Keywords.new(catalog.structures[0], catalog))
 }
 
+test "names that differ in an apostrophe are different structures and branches" {
+  catalog = with_structures("Gerdy's,no,A's,B,\nGerdy’s,no,A’s,B,\nGerdys,no,As,B,")
+  expect catalog.structures.size == 3 and catalog.regions.branches.size == 4
+}
+
 test "a structure's name can't have a semicolon, which would make it two names in a model" {
   rows = "Tibial nerve,no,Leg,Nerves,\nDeep branch,no,Arm,Nerves,\n"
     + "Tibial nerve; deep branch,no,Leg,Nerves,"

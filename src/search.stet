@@ -24,6 +24,8 @@ pub fn Keywords.new(structure: Structure, studio: Catalog) -> Keywords {
     if id != tree.root { names.push(studio.systems.branches[id].name) }
   }
 
+  // An apostrophe splits a word, so "d'oie" is found by "oie". This lets "doie" find it too.
+  names += names.filter_map(name => without_apostrophes(name))
   Keywords { text: spaced_words(names.join(" ")).join("") }
 }
 
@@ -31,6 +33,12 @@ pub fn Query.new(typed: Str) -> Query { Query { words: spaced_words(typed) } }
 
 pub fn Query.matches(self, keywords: Keywords) -> Bool {
   @words.all(word => keywords.text.contains(word))
+}
+
+// Returns the name without its straight and curly apostrophes, or none if it has no apostrophe.
+fn without_apostrophes(name: Str) -> Text? {
+  bare = name.replace("'", "").replace("’", "")
+  if bare == name { none } else { bare }
 }
 
 fn spaced_words(text: Str) -> List<Text> {
