@@ -59,6 +59,42 @@ test "a mistake in the catalog is reported with its line" {
   expect Log.lines == [`picker: models.csv, line 2: "Femer" isn't a name in structures.csv`]
 }
 
+// Runs main with these bytes in one of the catalog's files, and returns why that's refused.
+fn refusal(file: Str, contents: [u8]) -> Text {
+  Fs.files["studio/{file}"] = copy contents
+  earlier = Log.lines.size
+  expect main() == 2 and Stdout.out.is_empty() and Log.lines.size == earlier + 1
+  Log.lines[earlier]
+}
+
+const advice = "it isn't UTF-8 text, so save the file as UTF-8"
+
+test "a file in an older encoding is reported with the first line that shows it" {
+  run_as_written()
+  end = each("\n", "\r\n")
+  contents = concat([
+    "name,paired,region,system,synonyms{end}Sacrum,no,Pelvis,Bones,{end}{end}F",
+    [0xE9],
+    "mur,yes,Leg,Bones,{end}P",
+    [0xE9],
+    "rone,yes,Leg,Bones,{end}",
+  ])
+
+  expect refusal("structures.csv", contents) == "picker: structures.csv, line 4: {advice}"
+}
+
+test "bad text in models.csv is reported with that file's name and line" {
+  run_as_written()
+  contents = concat(["file,lod,polygons,contains\nf", [0xE9], "mur.glb,0,9,Femur (left)\n"])
+  expect refusal("models.csv", contents) == "picker: models.csv, line 2: {advice}"
+}
+
+test "a file in UTF-16 is reported on line 1" {
+  run_as_written()
+  contents = concat([[0xFF, 0xFE], samples.structures_csv.bytes.flat_map(byte => [byte, 0])])
+  expect refusal("structures.csv", contents) == "picker: structures.csv, line 1: {advice}"
+}
+
 test "a file that's missing from the catalog is named" {
   run_as_written()
   _ = Fs.files.swap_remove("studio/models.csv")
