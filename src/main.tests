@@ -95,6 +95,35 @@ test "a file in UTF-16 is reported on line 1" {
   expect refusal("structures.csv", contents) == "picker: structures.csv, line 1: {advice}"
 }
 
+test "any bad text is reported on the line that another mistake in its place would be" {
+  run_as_written()
+  end = each("\n", "\r\n")
+  (file, headings, row) = each(
+    ("structures.csv", "name,paired,region,system,synonyms", "Sacrum,no,Pelvis,Bones,"),
+    ("models.csv", "file,lod,polygons,contains", "a.glb,0,9,Sacrum"),
+  )
+
+  before = each(
+    "",
+    "\u{feff}{end}{end}",
+    "{headings}{end}",
+    "{headings},notes{end}{end}{row},é静\u{2028}{end}",
+    "{headings},notes{end}{row},\"a{end}b\rc\"{end}{end}",
+  )
+
+  // These are a stray byte, a character that's cut short, one that's too long, and a surrogate.
+  bad = each<List<u8>>([0x80], [0xE2, 0x80], [0xC0, 0x8A], [0xED, 0xA0, 0x80])
+  after = each("", "{end}x{end}")
+  other = refusal(file, "{before}x{after}")
+  expect refusal(file, concat([before, bad, after])) == "{other.cut_last(':').0}: {advice}"
+}
+
+test "bad text in a cell of several lines is reported on its own line, and not its row's first" {
+  run_as_written()
+  contents = concat(["file,lod,polygons,contains\na.glb,0,9,\"Sacrum;\nF", [0xE9], "mur\"\n"])
+  expect refusal("models.csv", contents) == "picker: models.csv, line 3: {advice}"
+}
+
 test "a file that's missing from the catalog is named" {
   run_as_written()
   _ = Fs.files.swap_remove("studio/models.csv")
