@@ -32,4 +32,5 @@
 - The selection isn't saved, so q asks first if anything is marked. Ctrl-C quits at once and prints nothing.
 - Names in the catalog are compared without regard to case, invisible characters, or the kind or number of spaces between words. File names are compared exactly.
 - A catalog is refused if it lists a structure or a file twice (even once with a side, as a pair or in its name, and once without), if a model names an unknown structure, a pair without its side or one structure twice, if a name has a control character, or if a structure's name has a semicolon.
+- A file that isn't UTF-8 is refused, with the line of its first bad byte, even if that row starts on an earlier line. Its encoding is never guessed.
 - It exits with 0 even if structures are missing, 2 for a bad catalog or command line, 1 if it can't use the terminal or print, and 130 after Ctrl-C.

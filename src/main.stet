@@ -23,10 +23,12 @@ const time_to_stop = 5s
 
 fn load(folder: Path) -> Catalog {
   catalog.parse(
-    io.read_text("{folder}/{catalog.structures_file}"),
-    io.read_text("{folder}/{catalog.models_file}"),
+    read_sheet(folder, catalog.structures_file),
+    read_sheet(folder, catalog.models_file),
   )
 }
+
+fn read_sheet(folder: Path, file: Str) -> Text { sheet.decode(file, io.read("{folder}/{file}")) }
 
 // Takes over the terminal, runs the view until it ends, and then puts the terminal back. Standard
 // output is kept for the list, so it can go to a file or a pipe.

@@ -8,6 +8,15 @@ pub data Mistake { file: Text, line: Size, message: Text }
 // `cells` has the trimmed text under each heading that was asked for.
 pub type Row { file: Text, line: Size, cells: Map<Text, Text> }
 
+// Returns a file's text, which has to be UTF-8. As for the CSV reader, only an LF ends a line.
+pub fn decode(file: Str, contents: [u8]) -> Str {
+  contents.utf8() else {
+    at = contents.find_invalid_utf8() else panic("it isn't UTF-8")
+    line = contents[..at].count(byte => byte == '\n') + 1
+    fail Mistake { file, line, message: "it isn't UTF-8 text, so save the file as UTF-8" }
+  }
+}
+
 // Returns the rows that aren't blank. The file has to have these headings, and may have others.
 pub fn rows(file: Str, text: Str, headings: [Str]) -> List<Row> {
   read_rows(file, text, headings) catch csv.ParseError(e) {
