@@ -384,6 +384,16 @@ test "whatever she presses, on any screen, the printed list keeps the rules" (
   judge.expect_true_list(shot.report, files, Request.of(names, shot.selection.marks, shot.lod))
 }
 
+fn top_line(screen: Str) -> Text { screen.cut('\n').0 }
+
+test "a search can be seen in a narrow pane, and Esc brings back what gave way to it" {
+  var desk = Desk.new((each(40, 50), 24))
+  before = top_line(desk.press("i"))
+  expect top_line(desk.press("/left knee ligament")).contains("left knee ligament")
+  expect top_line(desk.press("\r")).contains("left knee ligament")
+  expect top_line(desk.press(escape)) == before
+}
+
 test "/ starts a new search" {
   expect screen_after("/acl\r/kneecap").contains("Patella (left)")
 }
