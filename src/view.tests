@@ -394,6 +394,33 @@ test "a search can be seen in a narrow pane, and Esc brings back what gave way t
   expect top_line(desk.press(escape)) == before
 }
 
+const long_search = "left medial meniscus"  // This has the 20 characters that always fit.
+
+test "on 40 columns or more, a search is whole after each letter and after Enter" {
+  var desk = Desk.new((each(40..=80), 6))
+  before = top_line(desk.press(each("", "ssi")))
+  _ = desk.press("/")
+  for size in 1..=long_search.size {
+    expect top_line(desk.press(long_search[size - 1..size]))
+      .starts_with(" / {long_search[..size].trim_end()}")
+  }
+
+  expect top_line(desk.press("\r")).starts_with(" / {long_search} ")
+  expect top_line(desk.press(escape)) == before
+}
+
+test "a search is whole however wide the settings are, even if the pane is resized" {
+  rows = List.filled_by(1000, at => "Part {at},yes,Leg,Bones,").join("\n")
+  var desk = Desk.with_catalog(samples.from_rows(rows, "a.glb,255,1,Part 0 (left)"), (40, 6))
+  _ = desk.press("sisx/{long_search}{each("", "\r")}")
+  desk.session.resize((10, 6))
+  _ = desk.press("")
+  for columns in 40..=90 {
+    desk.session.resize((columns, 6))
+    expect top_line(desk.press("")).starts_with(" / {long_search} ")
+  }
+}
+
 test "/ starts a new search" {
   expect screen_after("/acl\r/kneecap").contains("Patella (left)")
 }
