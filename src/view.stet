@@ -13,6 +13,10 @@ const muted = Style { dim: true }
 const warning = Style { color: :yellow, bold: true }
 const sideways_step = 20
 
+// This is room for "/ ", a search of 20 letters and the cursor.
+const min_search_columns = 23
+const settings_gap = 3
+
 // This runs again after every key, so change the state only inside a handler.
 pub fn show(edit app: App) {
   claim identical(app.shot.studio, old app.shot.studio)
@@ -90,20 +94,38 @@ fn quit_dialog(edit app: App) {
 fn settings_line(edit app: App) {
   included = app.shot.selection.count(:included)
   excluded = app.shot.selection.count(:excluded)
-  ui.row(gap: 3, padding: (1, 0), () => {
-    if app.is_typing { search_input(edit app) } else { search_label(edit app) }
-    ui.label(if app.browser.side is some(side) { "{side.name} side" } else { "both sides" })
-    ui.label("LOD {app.shot.lod}")
-    ui.label("{included} included, {excluded} excluded")
-  })
+  ui.row(padding: (1, 0), () => ui.with_size(height: :fixed(1), (columns, _) => {
+    var settings: List<Text> = [
+      if app.browser.side is some(side) { "{side.name} side" } else { "both sides" },
+      "LOD {app.shot.lod}",
+      "{included} included, {excluded} excluded",
+    ]
+
+    // The settings give way to a search, from the right, until it has room.
+    has_search = app.is_typing or not app.browser.search_text.is_empty()
+    var room = columns - settings.sum(setting => settings_gap + setting.size)
+    while has_search and room < min_search_columns and settings.pop() is some(hidden) {
+      room += settings_gap + hidden.size
+    }
+
+    ui.row(gap: settings_gap, () => {
+      if app.is_typing { search_input(edit app) } else { search_label(edit app, room) }
+      for setting in settings { ui.label(setting) }
+    })
+  }))
 }
 
-fn search_label(edit app: App) {
+fn search_label(edit app: App, columns: Int) {
   text = app.browser.search_text
   if text.is_empty() {
     ui.label("/ to search", style: muted, width: :fill)
   } else {
-    ui.label("/ {text}  (Esc clears)", width: :fill)
+    // A hint that's cut short would end in an ellipsis, as if there were more of the search.
+    with_hint = "/ {text}  (Esc clears)"
+    ui.label(
+      if unicode.display_width(with_hint) <= columns { with_hint } else { "/ {text}" },
+      width: :fill,
+    )
   }
 
   if ui.is_pressed(:escape) { app.browser.search_for("") }

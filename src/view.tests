@@ -421,6 +421,31 @@ test "a search is whole however wide the settings are, even if the pane is resiz
   }
 }
 
+test "the hint, the counts and then the level give way to a search, only as far as they have to" {
+  (columns, shown) = each(
+    (40, "/ left medial meniscus both sides"),
+    (50, "/ left medial meniscus both sides LOD 0"),
+    (80, "/ left medial meniscus both sides LOD 0 77 included, 0 excluded"),
+    (90, "/ left medial meniscus (Esc clears) both sides LOD 0 77 included, 0 excluded"),
+  )
+
+  var desk = Desk.new((columns, 24))
+  expect judge.squeezed(top_line(desk.press("i/{long_search}\r"))) == shown
+}
+
+test "a search takes her letters even if the screen has no room to show it" {
+  var desk = Desk.new((each(0, 2, 20), each(0, 1, 24)))
+  _ = desk.press("/sciatic\ri")
+  expect desk.app.shot.report.join("\n") == report_after("/sciatic\ri")
+}
+
+test "she can keep typing a search after the pane is resized" {
+  var desk = Desk.new()
+  _ = desk.press("/left medial men")
+  desk.session.resize((40, 24))
+  expect top_line(desk.press("iscus")).contains(long_search) and not desk.app.has_marks()
+}
+
 test "/ starts a new search" {
   expect screen_after("/acl\r/kneecap").contains("Patella (left)")
 }
