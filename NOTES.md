@@ -1,13 +1,7 @@
 # Notes
 
 ## Open questions
-- **Does including a branch undo an earlier exclusion?** The spec doesn't say. Here it doesn't, since an excluded structure that comes back unnoticed is the worse mistake. She lifts an exclusion by clearing it, or by including that one structure.
-- **May a combined model bring along a structure that she neither included nor excluded?** The spec forbids only excluded ones. Here it may, but only when that covers more of her selection, and the list names what came along.
-- **What if a structure has no model at her level of detail?** Here the nearest level stands in, and the list says so. The structure isn't called missing.
-- **What does the studio's catalog look like?** The spec gives no format. Here it's two CSV files, which README.md describes.
-- **Is a structure missing if its only models would double something?** The spec calls only those with no model missing. Here these are too, with their reason, and the picker decides which to leave out. The alternative is to ask her.
-- **Should her selection outlive the program?** Here it doesn't, so it's lost at Ctrl-C, or if the list can't be printed, as on a full disk. The alternative is to save it, which needs the right to write a file.
-- **May the catalog's two files be links to somewhere outside its folder?** Here they're refused, since the picker may read only that folder. The alternative is to let it read anywhere.
+There are none.
 
 ## Rules that must always hold
 1. No structure is in two of my files, however I reached it, and even if it only came along in a combined model.
@@ -20,6 +14,10 @@
 8. With one side chosen, i, x and c never change the mark of a structure that's on the other side, whether or not it's one of a pair.
 
 ## Other rules
+- Including a branch leaves its exclusions in place. She lifts one by clearing it, or by including that one structure.
+- A combined model may bring along structures that she hasn't marked, even of the other side, but only when that covers more of her selection. The list names them.
+- If a structure has no model at her level of detail, the nearest level stands in, and the list says so. The structure isn't called missing.
+- A structure whose only models would double something is missing, with that reason, and the picker decides which to leave out.
 - A structure that isn't paired is on one side if its name ends in a space and "(left)" or "(right)", compared as names are. Any other, even "Left ventricle", is on show, and so is marked with its branch, whichever side is chosen. A pair has both sides, whatever its name.
 - A search matches the beginnings of words, in any order, whatever their case and accents. Every word has to match.
 - A search ignores punctuation, so one that has nothing else finds everything.
@@ -30,7 +28,8 @@
 - The cursor among the structures goes back to the first whenever the region, the system, the side or the search changes.
 - Branches and structures are in the catalog's order, and the printed files are in order of name.
 - It starts at the finest level of detail that the catalog has. Only d changes the level, and that isn't a step that u undoes.
-- The selection isn't saved, so q asks first if anything is marked. Ctrl-C quits at once and prints nothing.
+- The selection isn't saved, so q asks first if anything is marked. Ctrl-C quits at once and prints nothing. The selection is lost then, and also if the list can't be printed.
+- The catalog is two CSV files, which README.md describes. Links to outside its folder are refused.
 - Names in the catalog are compared without regard to case, invisible characters, or the kind or number of spaces between words. File names are compared exactly.
 - A catalog is refused if it lists a structure or a file twice (even once with a side, as a pair or in its name, and once without), if a model names an unknown structure, a pair without its side or one structure twice, if a name has a control character, or if a structure's name has a semicolon.
 - A file that isn't UTF-8 is refused, with the line of its first bad byte, even if that row starts on an earlier line. Its encoding is never guessed.
