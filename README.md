@@ -14,7 +14,7 @@ The two trees are on the left. The panel at the top right has the structures tha
 | ↑ ↓, Page Up, Page Down, Home, End | Moves |
 | → or Enter, ← | Opens a branch, or goes back. In the preview, the arrows scroll sideways |
 | i, x, c | Includes, excludes or clears. In a tree, that's every structure at the top right. In the structures, it's just the current one |
-| / | Searches names, synonyms and branches, as in `left acl` or `knee lig`. Enter goes to what's found, and Esc clears it |
+| / | Searches names, synonyms and branches, as in `left acl` or `knee lig`. You may leave out apostrophes, so `gerdys` finds `Gerdy's tubercle`. Enter goes to what's found, and Esc clears it |
 | s | Shows both sides, the left or the right |
 | d | Goes to the next level of detail |
 | u | Undoes the last change to the selection |
@@ -41,7 +41,7 @@ For a left knee's ligaments and veins without its nerves, type `/left knee lig` 
 Of the lists that double nothing and have nothing excluded, it picks the one that covers most of what you included. Ties go to the fewest structures that you didn't ask for, then the nearest level of detail, then the fewest files, and then the fewest polygons. If the combined models overlap in too many ways to try in about a second, it uses the best list that it found, and says so.
 
 ## The catalog
-A catalog is a folder with two UTF-8 CSV files, as in sample/. Other columns are ignored, and a mistake is reported with its line.
+A catalog is a folder with two UTF-8 CSV files, as in sample/. Other columns are ignored, and a mistake is reported with its line, as is text that isn't UTF-8.
 
 | structures.csv | |
 |-|-|
@@ -92,7 +92,9 @@ Which words match a search, which branches a structure is under, which panel get
 - src/keys.tests presses generated keys on generated catalogs, in the program and in a plain twin that keeps its own marks, level, history and position. After each key it compares all four panels. Page Up, Page Down and clicks have only a few cases, in src/view.tests, and the mouse wheel has none.
 - src/judge.tests checks every line of a list, and that it's the best, by trying every set of files. That's on catalogs of up to 8 structures and 7 files. The search by itself is also tried on tangles of 18 files.
 - src/planner.tests checks that a list whose search was cut short is no worse than one with no search, and that no model would improve it by replacing its structures' own files.
-- src/main.tests checks the exit codes, and that the terminal is put back.
+- src/search.tests tries apostrophes at each place in a word, in names, synonyms and branches.
+- src/view.tests checks that a search of up to 20 characters is seen whole on 40 to 80 columns, after each letter and after Enter.
+- src/main.tests checks the exit codes, that the terminal is put back, and the line that's given for text that isn't UTF-8.
 - test/large.py runs the built program on 9,600 structures and over 30,000 files, and checks the rules on what it prints. Nothing checks how near those lists are to the best.
 
 Indexes and arithmetic that the compiler can't prove safe are checked at run time.
