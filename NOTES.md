@@ -12,6 +12,10 @@ There are none.
 6. The total is the polygons of the listed files, each counted once.
 7. Including a branch never brings back something that I excluded.
 8. With one side chosen, i, x and c never change the mark of a structure that's on the other side, whether or not it's one of a pair.
+9. With the same catalog, a saved shot reopens with exactly my marks and level, and p and `--print` print the same list as when I saved it.
+10. However the catalog changes, nothing that my shot excludes by name is in my files, and everything else that it includes is in one file or listed as missing.
+11. A save never drops a mark, and one that fails or is interrupted never leaves a partly written shot.
+12. SHOT is the only file that the picker changes, and only w and p change it.
 
 ## Other rules
 - Including a branch leaves its exclusions in place. She lifts one by clearing it, or by including that one structure.
@@ -27,10 +31,17 @@ There are none.
 - Typing a search moves both trees to their roots, so that it covers the whole catalog.
 - The cursor among the structures goes back to the first whenever the region, the system, the side or the search changes.
 - Branches and structures are in the catalog's order, and the printed files are in order of name.
-- It starts at the finest level of detail that the catalog has. Only d changes the level, and that isn't a step that u undoes.
-- The selection isn't saved, so q asks first if anything is marked. Ctrl-C quits at once and prints nothing. The selection is lost then, and also if the list can't be printed.
+- It starts at the shot's level of detail, or else the finest that the catalog has. Only d changes the level, and that isn't a step that u undoes.
+- Without SHOT, q asks first if anything is marked, and the selection is lost if the list can't be printed. With it, q asks only if the shot is unsaved. Ctrl-C quits at once, and neither saves nor prints.
+- In a shot's file, `lod`, `include` and `exclude` are in lower case, and a level is only digits. A tab or any other kind of space may stand around those words and around a name, but a tab inside a name is a control character.
+- Names that the catalog doesn't have are the same only if they compare as the same. So with `include Plantaris (left)` and `exclude Plantaris`, both are kept and both are listed, and the exclusion wins once the catalog has that structure.
+- A shot with no file yet isn't unsaved until its marks or level change, so until then only w makes the file. A save never makes a folder.
+- After a save is refused because the file has appeared or changed, w overwrites whatever the file has by then. Any other key withdraws that offer, though p is refused in the same way and so makes it again. A click isn't a key.
+- If p can't save at the question about quitting, the question closes.
+- A save waits up to 5 seconds for another picker that's saving the same shot, and then fails.
+- "unsaved" is at the end of the top line, and is left out only if the search as typed wouldn't fit beside it. With no search, the counts, the level and the side give way to it if they have to.
 - The catalog is two CSV files, which README.md describes. Links to outside its folder are refused.
 - Names in the catalog are compared without regard to case, invisible characters, or the kind or number of spaces between words. File names are compared exactly.
 - A catalog is refused if it lists a structure or a file twice (even once with a side, as a pair or in its name, and once without), if a model names an unknown structure, a pair without its side or one structure twice, if a name has a control character, or if a structure's name has a semicolon.
 - A file that isn't UTF-8 is refused, with the line of its first bad byte, even if that row starts on an earlier line. Its encoding is never guessed.
-- It exits with 0 even if structures are missing, 2 for a bad catalog or command line, 1 if it can't use the terminal or print, and 130 after Ctrl-C.
+- It exits with 0 even if structures are missing, 2 for a bad catalog, shot or command line, 1 if it can't use the terminal or print, and 130 after Ctrl-C.
