@@ -103,6 +103,13 @@ pub fn parse(structures_csv: Str, models_csv: Str) -> Catalog {
 
 pub fn Catalog.find(self, name: Str) -> Size? { @by_name.get(spelling.key(name)) }
 
+// Returns the structures that a name in a shot stands for: the one that has it, or those that have
+// it with a side.
+pub fn Catalog.find_all(self, name: Str) -> List<Size> {
+  found = [@find(name), @find(with_side(name, :left)), @find(with_side(name, :right))]
+  found.filter_map(id => id)
+}
+
 // Returns the levels of detail that the studio uses, finest first.
 pub fn Catalog.lods(self) -> List<Lod> { Set.of(@models.map(model => model.lod)).keys().sorted() }
 
