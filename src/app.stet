@@ -2,6 +2,8 @@
 // screen.
 import ./browser { Browser }
 import ./catalog { Catalog, Lod }
+import ./naming
+import ./picks { Pick, Picks }
 import ./planner { Plan }
 import ./report
 import ./selection { Mark, Selection }
@@ -11,19 +13,38 @@ import ./selection { Mark, Selection }
 pub type Shot {
   pub readonly studio: Frozen<Catalog>,
   pub readonly selection: Selection,
+  // The names in the shot's file that the catalog doesn't have.
+  pub readonly unknown: Frozen<List<Pick>>,
   pub readonly lod: Lod,
   pub readonly plan: Plan,
   pub readonly report: List<Text>,
 }
   // The files and the text are always those of this selection and this level.
   claim @plan == planner.plan(@studio.models, @selection.marks, @lod)
-  claim @report == report.lines(@studio.value, @selection.marks, @lod, @plan)
+  claim @report == report.lines(@studio.value, @selection.marks, @unknown.value, @lod, @plan)
   claim @plan.assets.keeps_rules(@studio.models, @selection.marks)
 
-fn Shot.new(take studio: Frozen<Catalog>, take selection: Selection, lod: Lod) -> Shot {
+fn Shot.new(
+  take studio: Frozen<Catalog>,
+  take selection: Selection,
+  take unknown: Frozen<List<Pick>>,
+  lod: Lod,
+) -> Shot {
   plan = planner.plan(studio.models, selection.marks, lod)
-  lines = report.lines(studio.value, selection.marks, lod, plan)
-  Shot { studio, selection, lod, plan, report: lines }
+  lines = report.lines(studio.value, selection.marks, unknown.value, lod, plan)
+  Shot { studio, selection, unknown, lod, plan, report: lines }
+}
+
+pub fn Shot.open(take studio: Catalog, opened: Picks) -> Shot {
+  // A catalog with no models has no levels, and then any will do.
+  lod = opened.lod else studio.lods().first() else 0
+  selection = naming.to_selection(studio, opened.named)
+  unknown = naming.unknown(studio, opened.named)
+  Shot.new(Frozen.of(studio), selection, Frozen.of(unknown), lod)
+}
+
+pub fn Shot.missing_count(self) -> Int {
+  @plan.assets.missing.size + @unknown.value.count(pick => not pick.is_excluded)
 }
 
 // Returns the list as it's printed.
@@ -61,20 +82,31 @@ spec fn App.can_return_to(self, earlier: App) -> Bool {
     and @history[earlier.history.size].value == earlier.shot.selection
 }
 
-pub fn App.new(take studio: Catalog) -> App {
+pub fn App.new(take studio: Catalog, opened: Picks = Picks {}) -> App {
   claim identical(result.shot.studio.value, studio)
   claim result.shot.selection.marks.size == studio.structures.size
-  claim every mark in result.shot.selection.marks { mark is :unmarked }
+  claim if opened.named.is_empty() {
+    every mark in result.shot.selection.marks { mark is :unmarked }
+  }
 
-  // It starts at the finest level that the catalog has.
-  claim every model in studio.models { result.shot.lod <= model.lod }
-  claim studio.models.is_empty() or any model in studio.models { model.lod == result.shot.lod }
+  claim result.history.is_empty()
 
-  // A catalog with no models has no levels, and then any will do.
-  finest = studio.lods().first() else 0
+  // It starts at the shot's level, or else at the finest that the catalog has.
+  claim if opened.lod is some(lod) {
+    result.shot.lod == lod
+  } else {
+    every model in studio.models { result.shot.lod <= model.lod }
+      and (studio.models.is_empty() or any model in studio.models { model.lod == result.shot.lod })
+  }
+
   browser = Browser.new(studio)
-  selection = Selection.new(studio.structures.size)
-  App { browser, shot: Frozen.of(Shot.new(Frozen.of(studio), selection, finest)) }
+  shot = Frozen.of(Shot.open(studio, opened))
+  App { browser, shot, notice: opening_notice(shot.unknown.value.size) }
+}
+
+fn opening_notice(unknown_count: Size) -> Text {
+  if unknown_count == 0 { return "" }
+  "{unknown_count.with_noun("name is", "names are")} not in the catalog."
 }
 
 // Marks all the structures that are on show. Including them leaves any exclusions in place.
@@ -166,7 +198,7 @@ fn App.change_selection(edit self, take next: Selection) {
 }
 
 fn App.change_shot(edit self, take selection: Selection, lod: Lod) {
-  @shot = Frozen.of(Shot.new(@shot.studio, selection, lod))
+  @shot = Frozen.of(Shot.new(@shot.studio, selection, @shot.unknown, lod))
 }
 
 table past_tense(mark: Mark) -> Str {

@@ -1,6 +1,7 @@
 // The asset list as it's printed.
 import unicode
 import ./catalog { Catalog, Lod, Model }
+import ./picks { Pick }
 import ./planner { Plan }
 import ./selection { Mark }
 
@@ -11,12 +12,23 @@ table Gap      | explanation: Str {
   would_double | "only usable by doubling something"
 }
 
-pub fn lines(studio: Catalog, marks: [Mark], lod: Lod, plan: Plan) -> List<Text> {
+// `unknown` has the shot's names that the catalog doesn't have.
+pub fn lines(studio: Catalog, marks: [Mark], unknown: [Pick], lod: Lod, plan: Plan) -> List<Text> {
   files = plan.assets.files.sorted_by(file => studio.models[file].file[..])
   var out = file_table(studio, files)
   out.push("Total: {totals(plan)}")
 
-  add_section(edit out, "Missing", missing_lines(studio, marks, plan.assets.missing))
+  var missing = missing_lines(studio, marks, plan.assets.missing), excluded = List<Text>()
+  for pick in unknown {
+    if pick.is_excluded {
+      excluded.push(pick.name)
+    } else {
+      missing.push("{pick.name}: not in the catalog")
+    }
+  }
+
+  add_section(edit out, "Missing", missing)
+  add_section(edit out, "Excluded, but not in the catalog", excluded)
   add_section(edit out, "Not selected, but in these files", extra_lines(studio, marks, files))
   add_section(
     edit out,

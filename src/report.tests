@@ -3,10 +3,10 @@ import ./plain { Drawn }
 import ./samples
 
 // Returns the report on a catalog whose structures are named A, B, C and so on.
-fn printed(models: Str, marks: [Mark], max_steps: Int = 1000) -> Text {
+fn printed(models: Str, marks: [Mark], unknown: [Pick] = [], max_steps: Int = 1000) -> Text {
   structures = "ABCDEF".char_list()[..marks.size].map(name => "{name},no,Leg,Bones,").join("\n")
   studio = samples.from_rows(structures, models)
-  lines(studio, marks, 0, planner.plan(studio.models, marks, 0, max_steps)).join("\n")
+  lines(studio, marks, unknown, 0, planner.plan(studio.models, marks, 0, max_steps)).join("\n")
 }
 
 test "the files are in order of name, with a total and all that she should know about them" {
@@ -41,6 +41,30 @@ test "a missing structure that has models says why they can't be used" {
     """
 }
 
+test "unknown names come last among the missing, or in the next section if they're excluded" {
+  unknown = picks.parse("a.shot", "include Z\nexclude Y\ninclude X\nexclude W").named
+  expect printed("ab.glb,1,5,A;B", [:included, :unmarked, :included], unknown) == """
+    File    LOD  Polygons  Contains
+    ab.glb    1         5  A; B
+    Total: 1 file, 5 polygons
+
+    Missing (3):
+      C: no model
+      Z: not in the catalog
+      X: not in the catalog
+
+    Excluded, but not in the catalog (2):
+      Y
+      W
+
+    Not selected, but in these files (1):
+      B: in ab.glb
+
+    Not at LOD 0 (1):
+      ab.glb
+    """
+}
+
 test "an empty selection prints only its total" {
   expect printed("a.glb,0,1,A", [:unmarked]) == "Total: 0 files, 0 polygons"
 }
@@ -63,7 +87,7 @@ test "on any catalog, every line is true and the list is the best one" (
   marks = choices[..known.parts.size].map(choice => weighted[choice % weighted.size])
   request = Request.of(known.parts.map(part => part.name), marks, lod)
 
-  list = lines(studio, marks, lod, planner.plan(studio.models, marks, lod))
+  list = lines(studio, marks, [], lod, planner.plan(studio.models, marks, lod))
   judge.expect_true_list(list, known.files, request)
   judge.expect_best_list(list, known.files, request)
 }

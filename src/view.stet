@@ -293,7 +293,7 @@ fn shortened(name: Str, columns: Int) -> Text {
 }
 
 fn asset_panel(shot: Shot, edit column: Size) {
-  missing = shot.plan.assets.missing.size
+  missing = shot.missing_count()
   title = report.totals(shot.plan) + if missing > 0 { ", {missing} missing" } else { "" }
   if ui.has_changed("totals", title) { column = 0 }
 

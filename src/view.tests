@@ -1,6 +1,7 @@
 // A Session runs the view with no terminal, on the sample catalog unless a test has its own.
 import ./catalog { Catalog }
 import ./judge { Request }
+import ./picks
 import ./plain { File }
 import ./samples
 
@@ -470,4 +471,40 @@ test "the preview scrolls back when the totals change" {
 test "a notice lasts until the next key" {
   expect screen_after("i").contains("Included 77")
     and not screen_after("is").contains("Included 77")
+}
+
+fn Desk.with_shot(lines: Str) -> Desk {
+  app = App.new(samples.studio(), picks.parse("knee.shot", lines))
+  Desk { app, session: ui.Session.new((80, 24)) }
+}
+
+test "it starts with a shot's marks and level, and nothing to undo" {
+  var desk = Desk.with_shot("include Patella\nlod 1\nexclude Sacrum")
+  expect not desk.press("").contains("not in the catalog")
+  screen = desk.press("u")
+  expect top_line(screen).contains("LOD 1   2 included, 1 excluded")
+  expect screen.contains("There's nothing to undo.")
+}
+
+test "opening counts the unknown names, which the top line doesn't, and no key changes them" {
+  var desk = Desk.with_shot("include Plantaris\nexclude kneecap\ninclude Sacrum")
+  screen = desk.press("")
+  expect screen.contains("2 names are not in the catalog.") and screen.contains(", 1 missing")
+  expect top_line(screen).contains("1 included, 0 excluded")
+
+  _ = desk.press(each("i", "x", "c", "cu", "d"))
+  expect desk.app.shot.text().contains(
+    "  Plantaris: not in the catalog\n\nExcluded, but not in the catalog (1):\n  kneecap\n"
+  )
+}
+
+test "a level that the catalog lacks is kept, and d goes to the next coarser or else the finest" {
+  (lod, file, next) =
+    each((0, "near.glb", 1), (2, "near.glb", 4), (3, "far.glb", 4), (255, "far.glb", 1))
+  studio = samples.from_rows("Sacrum,no,Pelvis,Bones,", "far.glb,4,10,Sacrum\nnear.glb,1,90,Sacrum")
+  app = App.new(studio, picks.parse("a.shot", "lod {lod}"))
+  var desk = Desk { app, session: ui.Session.new((80, 24)) }
+  expect desk.press("i").contains("   LOD {lod}   ")
+  expect desk.app.shot.text().ends_with("Not at LOD {lod} (1):\n  {file}\n")
+  expect desk.press("d").contains("   LOD {next}   ")
 }
