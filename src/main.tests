@@ -131,7 +131,7 @@ test "a file that's missing from the catalog is named" {
 }
 
 test "a bad command line exits with 2" {
-  Env.arguments = each([], ["studio", "more"], ["--what"])
+  Env.arguments = each([], ["studio", "a.shot", "more"], ["--what"])
   expect main() == 2 and Stdout.out.is_empty()
 }
 

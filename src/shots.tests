@@ -1,0 +1,143 @@
+// Runs the real main on a simulated machine, with the sample catalog and a shot in knee.shot.
+import extra/tui
+import server/scenarios { CommandResult, HostProcess, read_file, run_command, write_file }
+import ./main as picker
+import ./samples
+
+fn in_studio(scene: fn()) {
+  scenarios.run(picker.main, autostart: false, () => {
+    write_file("studio/structures.csv", samples.structures_csv)
+    write_file("studio/models.csv", samples.models_csv)
+    scene()
+  })
+}
+
+// Returns a file's text, from its lines with " | " between them.
+fn text_of(lines: Str) -> Text { lines.replace(" | ", "\n") + "\n" }
+
+fn write_shot(lines: Str) { write_file("knee.shot", text_of(lines)) }
+
+fn expect_shot(lines: Str) { expect read_file("knee.shot") == text_of(lines) }
+
+fn start(arguments: Str = "studio knee.shot") -> HostProcess {
+  process = scenarios.start_command(arguments, has_piped_output: true, has_terminal: true)
+  scenarios.wait(1s)
+  process
+}
+
+// Returns the text on the screen after these keys.
+fn press(process: HostProcess, keys: Str) -> Text {
+  process.type_text(keys)
+  scenarios.wait(1s)
+  var pane = tui.Pane.new(80, 24, 0)
+  _ = pane.push(process.terminal_output().bytes)
+  pane.frame(0).text()
+}
+
+// Presses keys that should end the program, and returns what it printed.
+fn finish(process: HostProcess, keys: Str, exit_code: Int = 0) -> Text {
+  process.type_text(keys)
+  expect process.wait_for_exit(1s) == exit_code
+  process.stdout()
+}
+
+fn printed() -> Text {
+  ended = run_command("studio knee.shot --print")
+  expect ended.exit_code == 0 and ended.stderr == ""
+  ended.stdout
+}
+
+// Runs a command that should be refused, and returns why it was.
+fn refusal(arguments: Str) -> Text {
+  ended = run_command(arguments)
+  expect ended.exit_code == 2 and ended.stdout == ""
+  ended.stderr
+}
+
+const outdated = "lod 7 | include Plantaris (left) | include kneecap"
+  + " | include Anterolateral ligament (left) | include Femur (left) | exclude KNEECAP"
+
+test "a shot that's written by hand prints the same either way, and is left alone" with scenarios {
+  in_studio(() => {
+    lines = "exclude tibial  NERVE | include Tibial nerve (right) | include Patella"
+    write_shot(lines)
+    expect printed() == """
+      File                LOD  Polygons  Contains
+      patella_l_lod0.glb    0     6,400  Patella (left)
+      patella_r_lod0.glb    0     6,400  Patella (right)
+      Total: 2 files, 12,800 polygons
+
+      """
+
+    expect finish(start(), "p") == printed()
+    expect_shot(lines)
+  })
+}
+
+test "a shot keeps the names and the level that the catalog doesn't have" with scenarios {
+  in_studio(() => {
+    write_shot(outdated)
+    process = start()
+    screen = press(process, "")
+    expect screen.lines()[0].contains("2 included, 0 excluded") and screen.contains("2 missing")
+    expect finish(process, "p") == printed()
+    expect printed() == """
+      File              LOD  Polygons  Contains
+      femur_l_lod2.glb    2     3,012  Femur (left)
+      Total: 1 file, 3,012 polygons
+
+      Missing (2):
+        Anterolateral ligament (left): no model
+        Plantaris (left): not in the catalog
+
+      Excluded, but not in the catalog (1):
+        kneecap
+
+      Not at LOD 7 (1):
+        femur_l_lod2.glb
+
+      """
+  })
+}
+
+test "a mistake in a shot is refused with its file and line" with scenarios {
+  in_studio(() => {
+    (contents, line) = each<(List<u8>, Int)>(
+      (concat(["lod 1\n\ninclde Femur\n"]), 3),
+      (concat(["lod 1\nlod 1\n"]), 2),
+      (concat(["lod 256\n"]), 1),
+      (concat(["include\n"]), 1),
+      (concat(["include F", [0xE9], "mur\n"]), 1),
+    )
+
+    write_file("knee.shot", contents)
+    expect refusal("studio knee.shot{each("", " --print")}")
+      .starts_with("picker: knee.shot, line {line}: ")
+    expect scenarios.read_file_bytes("knee.shot") == contents
+  })
+}
+
+test "a shot that can't be read is refused, and isn't taken for a new one" with scenarios {
+  in_studio(() => {
+    write_shot("lod 1")
+    scenarios.main_host().edit_disk((edit disk) => disk.denied.push("knee.shot"))
+    shot = each("knee.shot", "studio")
+    expect refusal("studio {shot}{each("", " --print")}").starts_with("picker: {shot}: ")
+  })
+}
+
+test "an empty file is a shot with nothing marked" with scenarios {
+  in_studio(() => {
+    write_file("knee.shot", "")
+    expect printed() == "Total: 0 files, 0 polygons\n"
+  })
+}
+
+test "--print needs a shot that exists, and the screen starts afresh without one" with scenarios {
+  in_studio(() => {
+    expect refusal("studio --print").contains("--print needs SHOT")
+    expect refusal("studio knee.shot --print").starts_with("picker: knee.shot: no such file")
+    expect finish(start(), "p") == "Total: 0 files, 0 polygons\n"
+    expect read_file("knee.shot") is none
+  })
+}
