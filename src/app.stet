@@ -1,5 +1,6 @@
 // The program's state, and what the animator can do to it. This module knows nothing about the
 // screen.
+import io
 import ./browser { Browser }
 import ./catalog { Catalog, Lod }
 import ./naming
@@ -7,6 +8,7 @@ import ./picks { Pick, Picks }
 import ./planner { Plan }
 import ./report
 import ./selection { Mark, Selection }
+import ./shot_file { Conflict, ShotFile }
 
 // A selection and what follows from it. `report` is both the preview and what's printed, so that
 // the two can't differ.
@@ -43,12 +45,19 @@ pub fn Shot.open(take studio: Catalog, opened: Picks) -> Shot {
   Shot.new(Frozen.of(studio), selection, Frozen.of(unknown), lod)
 }
 
+// Returns what a save writes.
+pub fn Shot.to_picks(self) -> Picks {
+  Picks { lod: @lod, named: naming.from_marks(@studio.value, @selection.marks) + @unknown.value }
+}
+
 pub fn Shot.missing_count(self) -> Int {
   @plan.assets.missing.size + @unknown.value.count(pick => not pick.is_excluded)
 }
 
 // Returns the list as it's printed.
 pub fn Shot.text(self) -> Text { @report.join("\n") + "\n" }
+
+pub type SaveFailure = conflict(Conflict) | disk(io.Error)
 
 pub type App {
   pub browser: Browser,
@@ -60,6 +69,12 @@ pub type App {
   pub readonly shot: Frozen<Shot>,
   // The selections before this one, oldest first.
   history: List<Frozen<Selection>> = [],
+  // This is none if she didn't name one.
+  pub readonly file: ShotFile? = none,
+  // Why the last key couldn't save.
+  pub readonly save_failure: SaveFailure? = none,
+  // Whether the key before that one couldn't save because of a conflict.
+  pub readonly may_overwrite: Bool = false,
   // Says what the last key did.
   pub notice: Text = "",
   pub is_confirming_quit: Bool = false,
@@ -104,9 +119,39 @@ pub fn App.new(take studio: Catalog, opened: Picks = Picks {}) -> App {
   App { browser, shot, notice: opening_notice(shot.unknown.value.size) }
 }
 
+pub fn App.open(take studio: Catalog, take file: ShotFile) -> App {
+  opened = file.parse()
+  App { ..App.new(studio, opened), file }
+}
+
 fn opening_notice(unknown_count: Size) -> Text {
   if unknown_count == 0 { return "" }
   "{unknown_count.with_noun("name is", "names are")} not in the catalog."
+}
+
+// Called before each key. A message lasts for one key, and so does its offer to overwrite.
+pub fn App.start_key(edit self) {
+  @may_overwrite = @save_failure is some(:conflict(_))
+  @save_failure = none
+  @notice.clear()
+}
+
+pub fn App.save(edit self, overwrites: Bool) {
+  edit file = @file else {
+    @notice = "To save, name a file when you start: picker CATALOG SHOT"
+    return
+  }
+
+  file.save(@shot.to_picks(), overwrites) catch e {
+    @save_failure = match e {
+      Conflict(conflict) => :conflict(conflict)
+      io.Error(error) => :disk(error)
+    }
+
+    return
+  }
+
+  @notice = if overwrites { "Saved the shot, and overwrote its file." } else { "Saved the shot." }
 }
 
 // Marks all the structures that are on show. Including them leaves any exclusions in place.

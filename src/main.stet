@@ -32,7 +32,7 @@ fn open_app(options: Options) -> App {
   named = options.shot else return App.new(studio)
   path = named.path()
   file = if options.print { shot_file.open_existing(path) } else { shot_file.open(path) }
-  App.new(studio, file.parse())
+  App.open(studio, file)
 }
 
 fn load(folder: Path) -> Catalog {

@@ -141,3 +141,87 @@ test "--print needs a shot that exists, and the screen starts afresh without one
     expect read_file("knee.shot") is none
   })
 }
+
+const popliteal = "include Popliteal artery (left) | include Popliteal vein (left)"
+  + " | exclude Tibial nerve (left)"
+
+const down = "\x1b[B"
+
+test "w writes each marked structure in the catalog's order and spelling" with scenarios {
+  in_studio(() => {
+    write_shot("exclude tibial  NERVE | include Tibial nerve (right) | include Patella")
+    expect press(start(), "w").contains("Saved the shot.")
+    expect_shot(
+      "lod 0 | include Patella (left) | include Patella (right)"
+        + " | exclude Tibial nerve (left) | exclude Tibial nerve (right)"
+    )
+  })
+}
+
+test "w keeps the unknown names, which apply again when the catalog regains them" with scenarios {
+  in_studio(() => {
+    write_shot(outdated)
+    _ = press(start(), "cdw")
+    expect_shot("lod 0 | include Plantaris (left) | exclude kneecap")
+
+    write_file("studio/structures.csv", samples.structures_csv + "Plantaris,yes,Leg,Muscular,")
+    write_file("studio/models.csv", samples.models_csv + "plantaris_l.glb,0,900,Plantaris (left)")
+    expect printed() == """
+      File             LOD  Polygons  Contains
+      plantaris_l.glb    0       900  Plantaris (left)
+      Total: 1 file, 900 polygons
+
+      Excluded, but not in the catalog (1):
+        kneecap
+
+      """
+  })
+}
+
+test "w makes a file that's new or was deleted, and u reaches back past it" with scenarios {
+  in_studio(() => {
+    process = start()
+    _ = press(process, "\t\tiww")
+    expect_shot("lod 0 | include Cranium")
+    scenarios.remove_file("knee.shot")
+    expect press(process, "uw").contains("Saved the shot.")
+    expect_shot("lod 0")
+  })
+}
+
+test "w overwrites someone else's file only as the very next key after the warning" with scenarios {
+  in_studio(() => {
+    news = each("appeared", "changed")
+    if news == "changed" { write_shot("lod 0") }
+    process = start()
+    theirs = each("", "include Sacrum\n")
+    write_file("knee.shot", theirs)
+
+    for between in ["", down, "\t", "z", "s", "u", "/w\r"] {
+      expect press(process, "{between}w").contains("its file has {news}. Press w to overwrite it.")
+      expect read_file("knee.shot") == theirs
+    }
+
+    expect press(process, "w").contains("Saved the shot, and overwrote its file.")
+    expect_shot("lod 0")
+
+    // The offer is used up.
+    write_shot("lod 2")
+    expect press(process, "w").contains("its file has changed")
+    expect_shot("lod 2")
+  })
+}
+
+test "a full disk leaves the file as it was, and isn't an offer to overwrite it" with scenarios {
+  in_studio(() => {
+    write_shot(popliteal)
+    process = start()
+    scenarios.set_disk_fault(:full)
+    expect press(process, "iw").contains("The shot can't be saved: the disk is full.")
+    expect_shot(popliteal)
+
+    scenarios.set_disk_fault(:ok)
+    write_shot("lod 2")
+    expect press(process, "w").contains("its file has changed")
+  })
+}

@@ -2,7 +2,7 @@
 import unicode
 import extra/term_ui as ui
 import extra/tui { Run, Style }
-import ./app { App, Shot }
+import ./app { App, SaveFailure, Shot }
 import ./browser { Axis }
 import ./outline { Line, Outline }
 import ./report
@@ -31,7 +31,7 @@ pub fn show(edit app: App) {
   }
 
   ui.intercept_keys(_ => {
-    app.notice.clear()
+    app.start_key()
     false
   })
 
@@ -49,6 +49,7 @@ pub fn show(edit app: App) {
 
   if ui.is_pressed(:char('s'), help: "side") { app.browser.next_side() }
   detail_and_undo_keys(edit app)
+  save_key(edit app)
   print_key(edit app)
   if ui.is_pressed(:char('q'), help: "quit") {
     if app.has_marks() { app.is_confirming_quit = true } else { ui.quit() }
@@ -66,6 +67,11 @@ fn detail_and_undo_keys(edit app: App) {
 
   if ui.is_pressed(:char('d'), help: "detail") { app.next_lod() }
   if ui.is_pressed(:char('u'), help: "undo") { app.undo() }
+}
+
+fn save_key(edit app: App) {
+  help = if app.file is none { "" } else { "save" }
+  if ui.is_pressed(:char('w'), help: help) { app.save(overwrites: app.may_overwrite) }
 }
 
 fn print_key(edit app: App) {
@@ -160,8 +166,19 @@ fn notice_line(app: App) {
     return ui.label("Enter goes to what's found. Esc clears the search.", style: muted)
   }
 
+  // This wraps, so that she isn't offered an overwrite in words that she can't see.
+  if app.save_failure is some(failure) { return ui.text(explain(failure), style: warning) }
   if not app.notice.is_empty() { return ui.label(app.notice, style: Style { color: :cyan }) }
   ui.label("Tab goes to the next panel. → opens a branch, and ← goes back.", style: muted)
+}
+
+fn explain(failure: SaveFailure) -> Text {
+  reason = match failure {
+    :conflict(conflict) => "its file has {conflict.name}. Press w to overwrite it"
+    :disk(error) => "{error.reason}"
+  }
+
+  "The shot can't be saved: {reason}."
 }
 
 // Returns the mark whose key was pressed.

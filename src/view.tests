@@ -508,3 +508,8 @@ test "a level that the catalog lacks is kept, and d goes to the next coarser or 
   expect desk.app.shot.text().ends_with("Not at LOD {lod} (1):\n  {file}\n")
   expect desk.press("d").contains("   LOD {next}   ")
 }
+
+test "without a shot, w only says how to name one" {
+  expect screen_after("iw").contains("picker CATALOG SHOT")
+  expect screen_after("iws") == screen_after("is") and not screen_after("is").contains("save")
+}
