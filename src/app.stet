@@ -71,6 +71,8 @@ pub type App {
   history: List<Frozen<Selection>> = [],
   // This is none if she didn't name one.
   pub readonly file: ShotFile? = none,
+  // The shot as it was last opened or saved.
+  pub readonly saved: Frozen<Shot>,
   // Why the last key couldn't save.
   pub readonly save_failure: SaveFailure? = none,
   // Whether the key before that one couldn't save because of a conflict.
@@ -116,7 +118,7 @@ pub fn App.new(take studio: Catalog, opened: Picks = Picks {}) -> App {
 
   browser = Browser.new(studio)
   shot = Frozen.of(Shot.open(studio, opened))
-  App { browser, shot, notice: opening_notice(shot.unknown.value.size) }
+  App { browser, shot, saved: shot, notice: opening_notice(shot.unknown.value.size) }
 }
 
 pub fn App.open(take studio: Catalog, take file: ShotFile) -> App {
@@ -151,6 +153,7 @@ pub fn App.save(edit self, overwrites: Bool) {
     return
   }
 
+  @saved = @shot
   @notice = if overwrites { "Saved the shot, and overwrote its file." } else { "Saved the shot." }
 }
 
@@ -228,6 +231,15 @@ pub fn App.undo(edit self) {
 
   @notice = "Undid the last change to the selection."
   @change_shot(earlier.value, @shot.lod)
+}
+
+pub fn App.is_unsaved(self) -> Bool {
+  @file is not none and (@shot.selection != @saved.selection or @shot.lod != @saved.lod)
+}
+
+// Whether q has to ask first.
+pub fn App.has_work_to_lose(self) -> Bool {
+  if @file is none { @has_marks() } else { @is_unsaved() }
 }
 
 pub fn App.has_marks(self) -> Bool {

@@ -1,4 +1,5 @@
 // Runs the real main on a simulated machine, with the sample catalog and a shot in knee.shot.
+import io
 import extra/tui
 import server/scenarios { CommandResult, HostProcess, read_file, run_command, write_file }
 import ./main as picker
@@ -223,5 +224,93 @@ test "a full disk leaves the file as it was, and isn't an offer to overwrite it"
     scenarios.set_disk_fault(:ok)
     write_shot("lod 2")
     expect press(process, "w").contains("its file has changed")
+  })
+}
+
+test "p saves a new shot, and --print then prints the same list" with scenarios {
+  in_studio(() => {
+    list = finish(start(), "/left popliteal\ti/left tibial nerve\txdp")
+    expect list.contains("popliteal_artery_l_lod1.glb")
+    expect list.contains("Total: 1 file, 2,300 polygons")
+    expect list.contains("Popliteal vein (left): only in models with something excluded")
+    expect printed() == list
+    expect_shot("lod 1 | {popliteal}")
+  })
+}
+
+test "q quits at once if the marks and the level are as they were opened" with scenarios {
+  in_studio(() => {
+    write_shot("{popliteal} | lod 1")
+    process = start()
+    screen = press(process, "u")
+    expect screen.lines()[0].contains("LOD 1   2 included, 1 excluded")
+    expect screen.contains("There's nothing to undo.")
+    expect finish(process, each("q", "iuq", "dddq", "\t\ticq")) == ""
+    expect_shot("{popliteal} | lod 1")
+  })
+}
+
+test "q asks if the shot is unsaved, and neither y nor Ctrl-C saves it" with scenarios {
+  in_studio(() => {
+    write_shot("lod 1 | {popliteal}")
+    process = start()
+    expect press(process, each("dq", "cq")).contains("Quit without printing?")
+    (key, exit_code) = each(("y", 0), ("\x03", 130))
+    expect finish(process, key, exit_code) == ""
+    expect_shot("lod 1 | {popliteal}")
+  })
+}
+
+test "undoing past a save makes the shot unsaved" with scenarios {
+  in_studio(() => {
+    write_shot("lod 1 | {popliteal}")
+    process = start()
+    expect press(process, "/left tibial nerve\tcwuq").contains("Quit without printing?")
+    expect finish(process, "y") == ""
+    expect printed().lines()[1].starts_with("popliteal_bundle_l_lod0.glb")
+    expect printed().lines()[2] == "Total: 1 file, 27,200 polygons"
+  })
+}
+
+test "p prints nothing if the file has changed, and never overwrites it" with scenarios {
+  in_studio(() => {
+    write_shot("lod 1 | {popliteal}")
+    process = start()
+    _ = press(process, "d")
+    write_shot("lod 1 | {popliteal} | include Sacrum")
+    for keys in ["p", each("{down}w", "p", "qp")] {
+      expect press(process, keys).contains("has changed") and process.stdout() == ""
+      expect_shot("lod 1 | {popliteal} | include Sacrum")
+    }
+
+    expect finish(process, "wq") == ""
+    expect_shot("lod 2 | {popliteal}")
+  })
+}
+
+test "p leaves someone else's change alone if the shot isn't unsaved" with scenarios {
+  in_studio(() => {
+    write_shot(popliteal)
+    list = printed()
+    process = start()
+    write_shot("include Sacrum")
+    expect finish(process, each("p", "wp")) == list
+    expect_shot("include Sacrum")
+  })
+}
+
+test "if the shot's folder is gone, the picker stays open with her marks" with scenarios {
+  in_studio(() => {
+    scenarios.main_host().run_function(() => io.make_folders("shots") catch e { panic("{e}") })
+    process = start("studio shots/knee.shot")
+    _ = press(process, "i")
+    scenarios.main_host().run_function(() => io.remove("shots") catch e { panic("{e}") })
+    for key in ["w", "p"] {
+      screen = press(process, key)
+      expect screen.contains("The shot can't be saved: no such file or folder.")
+      expect screen.contains("77 included")
+    }
+
+    expect finish(process, "\x03", 130) == ""
   })
 }

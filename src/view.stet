@@ -26,7 +26,7 @@ pub fn show(edit app: App) {
 
   // A selection is never lost to q alone.
   claim before ui.quit() {
-    last App.has_marks returned false
+    last App.has_work_to_lose returned false
       or any ui.is_pressed(key) returned true { key is :char('y' | 'p') }
   }
 
@@ -52,7 +52,7 @@ pub fn show(edit app: App) {
   save_key(edit app)
   print_key(edit app)
   if ui.is_pressed(:char('q'), help: "quit") {
-    if app.has_marks() { app.is_confirming_quit = true } else { ui.quit() }
+    if app.has_work_to_lose() { app.is_confirming_quit = true } else { ui.quit() }
   }
 
   notice_line(app)
@@ -75,18 +75,27 @@ fn save_key(edit app: App) {
 }
 
 fn print_key(edit app: App) {
-  // p asks for the list, so that it can't just lose the selection.
-  claim if ui.is_pressed(:char('p')) returned true { app.wants_print }
-
-  if ui.is_pressed(:char('p'), help: "print") {
-    app.wants_print = true
-    ui.quit()
+  // p asks for the list, so that it can't just lose the selection, unless it can't save.
+  claim if ui.is_pressed(:char('p')) returned true {
+    app.wants_print or (app.is_unsaved() and app.save_failure is not none and ui.quit never called)
   }
+
+  if not ui.is_pressed(:char('p'), help: "print") { return }
+  if app.is_unsaved() { app.save(overwrites: false) }
+  if app.is_unsaved() {
+    app.is_confirming_quit = false  // The question would keep w from overwriting.
+    return
+  }
+
+  app.wants_print = true
+  ui.quit()
 }
 
 fn quit_dialog(edit app: App) {
   ui.dialog("quit", "Quit without printing?", () => {
-    ui.text("Your selection isn't saved.")
+    ui.text(
+      if app.file is none { "Your selection isn't saved." } else { "Your changes aren't saved." }
+    )
     if ui.is_pressed(:char('y'), help: "quit") { ui.quit() }
     print_key(edit app)
     if ui.is_pressed(:escape, help: "go back") or ui.is_pressed(:char('n')) {
