@@ -254,7 +254,8 @@ test "q asks if the shot is unsaved, and neither y nor Ctrl-C saves it" with sce
   in_studio(() => {
     write_shot("lod 1 | {popliteal}")
     process = start()
-    expect press(process, each("dq", "cq")).contains("Quit without printing?")
+    expect press(process, each("d", "c")).contains("unsaved")
+    expect press(process, "q").contains("Quit without printing?")
     (key, exit_code) = each(("y", 0), ("\x03", 130))
     expect finish(process, key, exit_code) == ""
     expect_shot("lod 1 | {popliteal}")
@@ -308,7 +309,7 @@ test "if the shot's folder is gone, the picker stays open with her marks" with s
     for key in ["w", "p"] {
       screen = press(process, key)
       expect screen.contains("The shot can't be saved: no such file or folder.")
-      expect screen.contains("77 included")
+      expect screen.contains("77 included") and screen.contains("unsaved")
     }
 
     expect finish(process, "\x03", 130) == ""

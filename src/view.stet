@@ -13,9 +13,12 @@ const muted = Style { dim: true }
 const warning = Style { color: :yellow, bold: true }
 const sideways_step = 20
 
-// This is room for "/ ", a search of 20 letters and the cursor.
-const min_search_columns = 23
+// This is room for "/ " before a search, and the cursor after it.
+const search_margins = 3
+const min_search_columns = 20 + search_margins
 const settings_gap = 3
+const unsaved_flag = "unsaved"
+const flag_columns = settings_gap + unsaved_flag.size
 
 // This runs again after every key, so change the state only inside a handler.
 pub fn show(edit app: App) {
@@ -109,6 +112,7 @@ fn quit_dialog(edit app: App) {
 fn settings_line(edit app: App) {
   included = app.shot.selection.count(:included)
   excluded = app.shot.selection.count(:excluded)
+  is_unsaved = app.is_unsaved()
   ui.row(padding: (1, 0), () => ui.with_size(height: :fixed(1), (columns, _) => {
     var settings: List<Text> = [
       if app.browser.side is some(side) { "{side.name} side" } else { "both sides" },
@@ -116,16 +120,24 @@ fn settings_line(edit app: App) {
       "{included} included, {excluded} excluded",
     ]
 
-    // The settings give way to a search, from the right, until it has room.
+    // The settings give way to a search, or else to the flag, from the right, until it has room.
+    // With no search, its label still takes a column.
     has_search = app.is_typing or not app.browser.search_text.is_empty()
     var room = columns - settings.sum(setting => settings_gap + setting.size)
-    while has_search and room < min_search_columns and settings.pop() is some(hidden) {
+    needed = if has_search { min_search_columns } else { 1 + flag_columns }
+    while (has_search or is_unsaved) and room < needed and settings.pop() is some(hidden) {
       room += settings_gap + hidden.size
     }
+
+    // The flag gives way only to what she has typed so far.
+    typed_columns = unicode.display_width(app.browser.search_text) + search_margins
+    has_flag = is_unsaved and (not has_search or typed_columns + flag_columns <= room)
+    if has_flag { room -= flag_columns }
 
     ui.row(gap: settings_gap, () => {
       if app.is_typing { search_input(edit app) } else { search_label(edit app, room) }
       for setting in settings { ui.label(setting) }
+      if has_flag { ui.label(unsaved_flag, style: warning) }
     })
   }))
 }

@@ -1,9 +1,13 @@
 // A Session runs the view with no terminal, on the sample catalog unless a test has its own.
+import system { FakeDisk }
 import ./catalog { Catalog }
 import ./judge { Request }
 import ./picks
 import ./plain { File }
 import ./samples
+import ./shot_file
+
+with Fs, Disk, FileInfo, FileControl = FakeDisk.new()
 
 const down = "\x1b[B"
 const right = "\x1b[C"
@@ -473,9 +477,10 @@ test "a notice lasts until the next key" {
     and not screen_after("is").contains("Included 77")
 }
 
-fn Desk.with_shot(lines: Str) -> Desk {
-  app = App.new(samples.studio(), picks.parse("knee.shot", lines))
-  Desk { app, session: ui.Session.new((80, 24)) }
+fn Desk.with_shot(lines: Str, size: (Int, Int) = (80, 24)) -> Desk {
+  Fs.files["knee.shot"] = copy lines.bytes
+  app = App.open(samples.studio(), shot_file.open("knee.shot"))
+  Desk { app, session: ui.Session.new(size) }
 }
 
 test "it starts with a shot's marks and level, and nothing to undo" {
@@ -512,4 +517,47 @@ test "a level that the catalog lacks is kept, and d goes to the next coarser or 
 test "without a shot, w only says how to name one" {
   expect screen_after("iw").contains("picker CATALOG SHOT")
   expect screen_after("iws") == screen_after("is") and not screen_after("is").contains("save")
+}
+
+test "it says that a shot is unsaved while its marks or level aren't those last opened or saved" {
+  (keys, is_unsaved) = each(
+    ("", false),
+    ("i", true),
+    ("d", true),
+    ("iu", false),
+    ("ddd", false),
+    ("iw", false),
+    ("iwu", true),
+    ("iwui", false),
+  )
+
+  var desk = Desk.with_shot("include Sacrum")
+  expect desk.press(keys).contains("unsaved") == is_unsaved
+  expect not screen_after(keys).contains("unsaved")
+}
+
+test "on 40 columns or more, only a search that needs the room hides that a shot is unsaved" {
+  var desk = Desk.with_shot("", (each(40..=90), 6))
+  before = top_line(desk.press("i"))
+  expect before.ends_with("   unsaved")
+
+  _ = desk.press("/")
+  for size in 1..=long_search.size {
+    line = top_line(desk.press(long_search[size - 1..size]))
+    expect line.starts_with(" / {long_search[..size].trim_end()}")
+
+    // This is room for the cursor, a gap, the word and another gap.
+    expect line.ends_with("   unsaved") or not line[3 + size..].starts_with(" ".repeat(14))
+  }
+
+  expect top_line(desk.press("\r")).starts_with(" / {long_search} ")
+  expect top_line(desk.press(escape)) == before
+}
+
+test "the offer to overwrite is whole in a narrow pane, and a click doesn't withdraw it" {
+  var desk = Desk.with_shot("", (40, 24))
+  Fs.files["knee.shot"] = copy "lod 2".bytes
+  screen = desk.press("w{click(10, 4)}")
+  expect judge.squeezed(screen).contains("its file has changed. Press w to overwrite it.")
+  expect desk.press("w").contains("Saved the shot")
 }
