@@ -3,8 +3,15 @@
 import ./plain { File }
 import ./selection { Mark }
 
-// What she asked for, by name. `structures` is the whole catalog's, in order.
-pub data Request { structures: List<Text>, included: Set<Text>, excluded: Set<Text>, lod: Int }
+// What she asked for, by name. `structures` is the whole catalog's, in order, and `unknown` has
+// the names that aren't among them.
+pub data Request {
+  structures: List<Text>,
+  included: Set<Text>,
+  excluded: Set<Text>,
+  lod: Int,
+  unknown: List<(Mark, Text)> = [],
+}
 
 pub fn Request.of(structures: [Text], marks: [Mark], lod: Int) -> Request {
   var request = Request { structures, included: Set(), excluded: Set(), lod }
@@ -58,6 +65,10 @@ pub fn Request.missing_from(self, chosen: [File]) -> List<Text> {
   @structures.filter(name => @included.has(name) and not is_in(name, chosen))
 }
 
+pub fn Request.unknown_names(self, mark: Mark) -> List<Text> {
+  @unknown.filter(line => line.0 == mark).map(line => squeezed(line.1))
+}
+
 pub fn totals(chosen: [File]) -> Text {
   polygons = chosen.sum(file => file.polygons)
   files = if chosen.size == 1 { "1 file" } else { "{chosen.size} files" }
@@ -101,9 +112,11 @@ fn Request.lines(self, chosen: [File], files: [File]) -> List<Text> {
 
   lines.push("Total: {totals(chosen)}")
   missing = @missing_from(chosen).map(name => "{name}: {@reason(name, files)}")
+  absent = @unknown_names(:included).map(name => "{name}: not in the catalog")
   stand_ins = chosen.filter(file => file.lod != @lod).map(file => file.name)
   lines
-    + section("Missing", missing)
+    + section("Missing", missing + absent)
+    + section("Excluded, but not in the catalog", @unknown_names(:excluded))
     + section("Not selected, but in these files", extras)
     + section("Not at LOD {@lod}", stand_ins)
 }

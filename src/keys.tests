@@ -1,20 +1,25 @@
 // Presses the same keys in the program and in its plain twin, on generated catalogs, and compares
 // the screen with the twin after each one.
+import io
 import random
+import system { FakeDisk }
 import extra/term_ui as ui
 import extra/tui
 import ./app { App }
-import ./catalog { Catalog }
 import ./judge { Request, squeezed }
 import ./plain { Drawn, Part, Route }
+import ./selection { Mark }
+import ./shot_file
 import ./twin { Key, Place, Twin }
 import ./view
+
+with Fs, Disk, FileInfo, FileControl = FakeDisk.new()
 
 // There's room for every line of a generated catalog's panels.
 const screen_size = (220, 56)
 
 // The keys that do most are here more than once. An a, an e or an l only does anything in a search.
-const keys: List<Key> = "iiixxcdsuu/lae qnyp".char_list().map(letter => Key.char(letter))
+const keys: List<Key> = "iiixxcdsuu/lae qnypw".char_list().map(letter => Key.char(letter))
   + [:down, :down, :down, :tab, :tab, :tab, :right, :right, :escape, :escape]
   + [:enter, :back_tab, :left, :up, :end, :home, :backspace]
 
@@ -37,9 +42,7 @@ fn bytes_of(key: Key) -> Text {
 
 type Picker { app: App, session: ui.Session }
 
-fn Picker.new(take studio: Catalog) -> Picker {
-  Picker { app: App.new(studio), session: ui.Session.new(screen_size) }
-}
+fn Picker.new(take app: App) -> Picker { Picker { app, session: ui.Session.new(screen_size) } }
 
 fn Picker.press(edit self, bytes: Str) -> tui.Frame {
   @session.send_keys(bytes)
@@ -63,29 +66,118 @@ test "in these evenly drawn sessions, the screen and the list are the twin's" {
 
 fn play(drawn: Drawn, choices: [u8]) {
   (known, studio) = drawn.catalogs()
-  var picker = Picker.new(studio), model = Twin.new(known)
+  var picker = Picker.new(App.new(studio)), model = Twin.new(known)
+  expect_agreement(picker.press(""), picker.app, model)
+  for choice in choices {
+    press_in_both(keys[choice % keys.size], edit picker, edit model)
+  }
+}
+
+test "on any shot, whatever she and others do, the screen and the file are the twin's" (
+  drawn: Drawn,
+  earlier: Drawn,
+  lines: [u8; 8],
+  choices: [u8; 40],
+) {
+  set_time_limit(120s)
+  play_shot(drawn, earlier, lines, choices)
+}
+
+test "on these evenly drawn shots, the screen and the file are the twin's" {
+  set_time_limit(120s)
+  var rng = random.new(u64(each(0..50)))
+  (drawn, earlier) = (Drawn.evenly(edit rng), Drawn.evenly(edit rng))
+  choices = List.filled_by(80, _ => u8(rng.below(256)))
+  play_shot(drawn, earlier, choices[..8], choices[8..])
+}
+
+// Opens a shot whose names are drawn from this catalog and an earlier one.
+fn play_shot(drawn: Drawn, earlier: Drawn, line_choices: [u8], choices: [u8]) {
+  (known, studio) = drawn.catalogs()
+  var model = Twin.new(known)
+  open_drawn_shot(edit model, known.parts + earlier.catalogs().0.parts, line_choices)
+  put_on_disk(model)
+  var picker = Picker.new(App.open(studio, shot_file.open("a.shot")))
   expect_agreement(picker.press(""), picker.app, model)
 
   for choice in choices {
-    key = keys[choice % keys.size]
-    var next = copy model
-    next.press(key)
-
-    // A key that ends the program is tried on a copy, so that the rest still get their turn.
-    if next.ending is some(ending) {
-      var ended = copy picker
-      _ = ended.press(bytes_of(key))
-      expect ended.session.has_quit() and ended.app.wants_print == (ending is :printed)
-      expect ended.app.shot.report == picker.app.shot.report
+    step = choice % (keys.size + 12)
+    if step < 3 {
+      edit saved = model.saved else panic("it was opened")
+      saved.on_disk = if step == 0 { none } else { "lod {step}\n" }  // Someone else does this.
+      put_on_disk(model)
       continue
     }
 
-    model = next
-    frame = picker.press(bytes_of(key))
-    expect not picker.session.has_quit() and not picker.app.wants_print
-    expect_agreement(frame, picker.app, model)
-    expect_harmless_advice(picker.app.notice, model)
+    // The spare steps are all w, so that it often comes twice in a row.
+    key = keys.get(step - 3) else Key.char('w')
+    press_in_both(key, edit picker, edit model)
+    if key is :char('w') and picker.app.notice.starts_with("Saved") {
+      reopened = App.open(studio, shot_file.open("a.shot")).shot
+      expect reopened.selection == picker.app.shot.selection and reopened.lod == model.lod
+      expect reopened.text() == picker.app.shot.text()
+    }
   }
+}
+
+fn open_drawn_shot(edit model: Twin, parts: [Part], choices: [u8]) {
+  level = choices[0] % 8
+  if level == 7 { return model.open(none, none, []) }
+
+  lod: Int? = if level == 6 { none } else { level }
+  var text = "", lines = List<(Mark, Text)>()
+  for choice in choices[1..] {
+    whole = parts[choice % parts.size].name
+    spellings: List<Text> = [
+      whole,
+      whole.upper_ascii(),
+      whole.replace(" ", "  "),
+      whole.cut_last(' ').0,
+    ]
+    name = spellings[choice / 16 % 4]
+    (word, mark) = if choice < 192 {
+      ("include", Mark.included)
+    } else {
+      ("exclude", Mark.excluded)
+    }
+
+    text.add("{word} {name}\n")
+    lines.push((mark, name))
+  }
+
+  if lod is some(given) { text.add("lod {given}\n") }
+  model.open(text, lod, lines)
+}
+
+fn put_on_disk(model: Twin) {
+  if model.saved?.on_disk is some(text) { io.save("a.shot", text) } else { io.remove("a.shot") }
+}
+
+fn expect_on_disk(model: Twin) {
+  expect Fs.files.get("a.shot").map(bytes => bytes.utf8_lossy()) == model.saved?.on_disk
+  expect Fs.files.all((name, _) => name == "a.shot")
+}
+
+fn press_in_both(key: Key, edit picker: Picker, edit model: Twin) {
+  var next = copy model
+  next.press(key)
+
+  // A key that ends the program is tried on a copy, so that the rest still get their turn.
+  if next.ending is some(ending) {
+    var ended = copy picker
+    _ = ended.press(bytes_of(key))
+    expect ended.session.has_quit() and ended.app.wants_print == (ending is :printed)
+    expect ended.app.shot.report == picker.app.shot.report
+    expect_on_disk(next)
+    return put_on_disk(model)
+  }
+
+  model = next
+  frame = picker.press(bytes_of(key))
+  expect not picker.session.has_quit() and not picker.app.wants_print
+  expect_agreement(frame, picker.app, model)
+  expect_on_disk(model)
+  expect_harmless_advice(picker.app.notice, model)
 }
 
 // Doing as a notice says never loses anything that she included.
@@ -102,7 +194,8 @@ fn expect_agreement(frame: tui.Frame, app: App, model: Twin) {
   marks = parts.map(part => model.mark_of(part))
   expect app.shot.selection.marks == marks
 
-  request = Request.of(parts.map(part => part.name), marks, model.lod)
+  var request = Request.of(parts.map(part => part.name), marks, model.lod)
+  request.unknown = model.unknown
   judge.expect_true_list(app.shot.report, model.known.files, request)
   judge.expect_best_list(app.shot.report, model.known.files, request)
 
@@ -112,7 +205,9 @@ fn expect_agreement(frame: tui.Frame, app: App, model: Twin) {
 
   side = if model.side == "" { "both sides" } else { "{model.side} side" }
   counts = "{request.included.size} included, {request.excluded.size} excluded"
-  expect squeezed(screen.lines()[0]).ends_with("{side} LOD {model.lod} {counts}")
+  flag = if model.is_unsaved() { " unsaved" } else { "" }
+  expect squeezed(screen.lines()[0]).ends_with("{side} LOD {model.lod} {counts}{flag}")
+  expect screen.contains("Press w to overwrite") == model.is_warned
 
   chosen = judge.files_named(app.shot.report, model.known.files)
   missing = request.missing_from(chosen)
@@ -120,7 +215,8 @@ fn expect_agreement(frame: tui.Frame, app: App, model: Twin) {
   expect panel(screen, 1, 0) == tree_lines(model, :systems)
   expect panel(screen, 0, 1) == structure_lines(model, missing)
 
-  shortfall = if missing.is_empty() { "" } else { ", {missing.size} missing" }
+  missing_count = missing.size + request.unknown_names(:included).size
+  shortfall = if missing_count == 0 { "" } else { ", {missing_count} missing" }
   preview = app.shot.report.map(line => squeezed(line[min(app.preview_column, line.size)..]))
   expect panel(screen, 1, 1) == trimmed([judge.totals(chosen) + shortfall] + preview)
 

@@ -1,5 +1,6 @@
 // A slow, plain picker, written from README.md and NOTES.md. It knows structures and branches only
 // by name, and leaves choosing the files to the judge.
+import ./judge { squeezed }
 import ./plain { Part, Plain, Route }
 import ./selection { Mark }
 
@@ -24,6 +25,9 @@ pub type Ending = printed | abandoned
 // Where she is in one tree. `routes` has every branch, in the order that the catalog names them.
 pub data Place { routes: List<Route>, current: Route = [], open: Set<Route> = Set() }
 
+// `on_disk` is the file's text now, and the next three are from when she last opened or saved it.
+pub data SavedShot { on_disk: Text?, text: Text?, marks: Map<Text, Mark>, lod: Int }
+
 pub data Twin {
   known: Plain,
   regions: Place,
@@ -37,6 +41,10 @@ pub data Twin {
   search: Text = "",
   // Where the next letter goes, if she's typing.
   caret: Int? = none,
+  saved: SavedShot? = none,
+  unknown: List<(Mark, Text)> = [],
+  // Whether the last key was refused a save.
+  is_warned: Bool = false,
   is_asking: Bool = false,
   ending: Ending? = none,
 }
@@ -51,14 +59,65 @@ pub fn Twin.new(known: Plain) -> Twin {
   }
 }
 
+// `text` is the file, which has this level and these lines.
+pub fn Twin.open(edit self, text: Text?, lod: Int?, lines: [(Mark, Text)]) {
+  @lod = lod else @lod
+  for part in @known.parts {
+    @marks[part.name] = strongest(lines.filter(line => stands_for(line.1, part)))
+  }
+
+  for at, (_, name) in lines {
+    if @known.parts.any(part => stands_for(name, part)) { continue }
+    if lines[..at].any(line => is_same(line.1, name)) { continue }
+    @unknown.push((strongest(lines.filter(line => is_same(line.1, name))), name))
+  }
+
+  @saved = SavedShot { on_disk: text, text, marks: @marks, lod: @lod }
+}
+
+fn strongest(lines: [(Mark, Text)]) -> Mark {
+  if lines.any(line => line.0 is :excluded) { return :excluded }
+  if lines.is_empty() { :unmarked } else { :included }
+}
+
+fn stands_for(name: Str, part: Part) -> Bool {
+  ["", " (left)", " (right)"].any(side => is_same("{name}{side}", part.name))
+}
+
+fn is_same(one: Str, other: Str) -> Bool { squeezed(one).equals_no_case_ascii(squeezed(other)) }
+
+pub fn Twin.is_unsaved(self) -> Bool {
+  @saved is some(saved) and (saved.marks != @marks or saved.lod != @lod)
+}
+
+fn Twin.save(edit self, overwrites: Bool) {
+  saved = @saved else return
+  @is_warned = not overwrites and saved.on_disk is not none and saved.on_disk != saved.text
+  if @is_warned { return }
+
+  var text = "lod {@lod}\n"
+  for (mark, name) in @known.parts.map(part => (@mark_of(part), part.name)) + @unknown {
+    if mark is :included { text.add("include {name}\n") }
+    if mark is :excluded { text.add("exclude {name}\n") }
+  }
+
+  @saved = SavedShot { on_disk: text, text, marks: @marks, lod: @lod }
+}
+
+fn Twin.print(edit self) {
+  if @is_unsaved() { @save(overwrites: false) }
+  if @is_warned { @is_asking = false } else { @ending = :printed }
+}
+
 pub fn Twin.press(edit self, key: Key) {
+  was_warned = replace(edit @is_warned, false)
   before = (@regions.current, @systems.current, @side, @search)
   if @is_asking {
     @answer(key)
   } else if @caret is some(caret) {
     @type_key(key, caret)
   } else {
-    @command(key)
+    @command(key, was_warned)
   }
 
   if before != (@regions.current, @systems.current, @side, @search) { @cursor = 0 }
@@ -81,7 +140,7 @@ pub fn Twin.mark_of(self, part: Part) -> Mark { @marks.get(part.name) else panic
 fn Twin.answer(edit self, key: Key) {
   match key {
     :char('y') => @ending = :abandoned
-    :char('p') => @ending = :printed
+    :char('p') => @print()
     :char('n') | :escape => @is_asking = false
     else => {}
   }
@@ -107,7 +166,7 @@ fn Twin.type_key(edit self, key: Key, caret: Int) {
   if @search != before and @search != "" { (@regions.current, @systems.current) = ([], []) }
 }
 
-fn Twin.command(edit self, key: Key) {
+fn Twin.command(edit self, key: Key, was_warned: Bool) {
   match key {
     :tab => @focus = Panel.all[(Int(@focus) + 1) % 4]
     :back_tab => @focus = Panel.all[(Int(@focus) + 3) % 4]
@@ -122,7 +181,10 @@ fn Twin.command(edit self, key: Key) {
     }
     :char('/') => (@search, @caret) = ("", 0)
     :escape => @search = ""
-    :char('p') => @ending = :printed
+    :char('w') => @save(overwrites: was_warned)
+    :char('p') => @print()
+    :char('q') if @is_unsaved() => @is_asking = true
+    :char('q') if @saved is not none => @ending = :abandoned
     :char('q') if @marks.all((_, mark) => mark is :unmarked) => @ending = :abandoned
     :char('q') => @is_asking = true
     else => match @focus {
