@@ -8,6 +8,7 @@ import os
 import pty
 import random
 import struct
+import subprocess
 import termios
 import time
 
@@ -66,13 +67,13 @@ def write_catalog(folder, structures, contents, rng):
     return models
 
 
-def run_picker(folder, keys):
+def run_picker(arguments, keys):
     """Types the keys once the screen is up, and returns what went to standard output."""
     child, terminal = pty.fork()
     if child == 0:
         fcntl.ioctl(0, termios.TIOCSWINSZ, struct.pack("HHHH", 24, 80, 0, 0))
         os.dup2(os.open("list.txt", os.O_WRONLY | os.O_CREAT | os.O_TRUNC, 0o644), 1)
-        os.execv(os.environ["PROGRAM"], ["picker", folder])
+        os.execv(os.environ["PROGRAM"], ["picker", *arguments])
 
     screen = b""
     while b"Whole body" not in screen:
@@ -123,6 +124,32 @@ def check(printed, models, included, excluded):
     )
 
 
+def print_shot(folder, shot):
+    command = [os.environ["PROGRAM"], folder, shot, "--print"]
+    return subprocess.check_output(
+        command, stdin=subprocess.DEVNULL, start_new_session=True, text=True
+    )
+
+
+def check_shot(folder, models, names, excluded):
+    """Opens, saves and reopens a shot of every structure, and 50,000 names that aren't any."""
+    gone = [f"Gone {number}" for number in range(50_000)]
+    shot = f"{folder}.shot"
+    with open(shot, "w") as out:
+        out.writelines(f"include {name}\n" for name in gone + names + gone)
+        out.writelines(f"exclude {name.split(' (')[0]}\n" for name in sorted(excluded))
+
+    started = time.monotonic()
+    printed = run_picker([folder, shot], "dp")
+    assert print_shot(folder, shot) == printed, "it reopens with another list"
+    print(f"{shot}: {time.monotonic() - started:.2f} s")
+    check(printed, models, set(names + gone) - excluded, excluded)
+
+    lines = [f"{'exclude' if name in excluded else 'include'} {name}" for name in names + gone]
+    with open(shot) as saved:
+        assert saved.read().splitlines() == ["lod 1"] + lines, "the saved shot is wrong"
+
+
 def main():
     rng = random.Random(1)
     structures = make_structures()
@@ -141,10 +168,12 @@ def main():
             ("i\t\x1b[Bcp", set(systems) - first_system, set()),
         ]:
             started = time.monotonic()
-            printed = run_picker(folder, keys)
+            printed = run_picker([folder], keys)
             print(f"{folder}: {len(models)} models, {time.monotonic() - started:.2f} s")
             check(printed, models, included, excluded)
             assert (CUT_SHORT in printed) == (make_combined is tangled_models)
+
+        check_shot(folder, models, list(systems), first_system)
 
 
 main()
