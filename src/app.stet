@@ -25,6 +25,7 @@ pub type Shot {
   claim @plan == planner.plan(@studio.models, @selection.marks, @lod)
   claim @report == report.lines(@studio.value, @selection.marks, @unknown.value, @lod, @plan)
   claim @plan.assets.keeps_rules(@studio.models, @selection.marks)
+  claim every pick in @unknown.value { naming.is_unknown(pick.name, @studio.value) }
 
 fn Shot.new(
   take studio: Frozen<Catalog>,
@@ -32,12 +33,14 @@ fn Shot.new(
   take unknown: Frozen<List<Pick>>,
   lod: Lod,
 ) -> Shot {
+  proved require every pick in unknown.value { naming.is_unknown(pick.name, studio.value) }
+
   plan = planner.plan(studio.models, selection.marks, lod)
   lines = report.lines(studio.value, selection.marks, unknown.value, lod, plan)
   Shot { studio, selection, unknown, lod, plan, report: lines }
 }
 
-pub fn Shot.open(take studio: Catalog, opened: Picks) -> Shot {
+fn Shot.open(take studio: Catalog, opened: Picks) -> Shot {
   // A catalog with no models has no levels, and then any will do.
   lod = opened.lod else studio.lods().first() else 0
   selection = naming.to_selection(studio, opened.named)
@@ -47,6 +50,16 @@ pub fn Shot.open(take studio: Catalog, opened: Picks) -> Shot {
 
 // Returns what a save writes.
 pub fn Shot.to_picks(self) -> Picks {
+  // Rules 9 and 11: these names give the same marks and level again, and no unknown one is dropped.
+  claim result.lod == @lod
+  claim every id, mark in @selection.marks {
+    if id < @studio.structures.size {
+      naming.named_mark(@studio.structures[id], result.named) == mark
+    }
+  }
+
+  claim result.named.last_items(@unknown.value.size) == @unknown.value
+
   Picks { lod: @lod, named: naming.from_marks(@studio.value, @selection.marks) + @unknown.value }
 }
 
@@ -84,6 +97,12 @@ pub type App {
 }
   claim every method { identical(@shot.studio, old @shot.studio) }
 
+  // No key changes the unknown names.
+  claim every method { @shot.unknown.value == old @shot.unknown.value }
+
+  // Only a save changes what counts as saved.
+  claim every method except [save] { identical(@saved, old @saved) }
+
   // Only d changes the level of detail.
   claim every method except [next_lod, change_shot] { @shot.lod == old @shot.lod }
 
@@ -106,7 +125,25 @@ pub fn App.new(take studio: Catalog, opened: Picks = Picks {}) -> App {
     every mark in result.shot.selection.marks { mark is :unmarked }
   }
 
-  claim result.history.is_empty()
+  claim result.history.is_empty() and identical(result.saved, result.shot)
+
+  // Rule 10: each name marks what it stands for, or else is kept.
+  claim every id, structure in studio.structures {
+    result.mark_of(id) == naming.named_mark(structure, opened.named)
+  }
+
+  claim every pick in opened.named {
+    if naming.is_unknown(pick.name, studio) { naming.is_kept(pick, result.shot.unknown.value) }
+  }
+
+  // Whatever the other lines say, no file has a structure that one of them excludes.
+  claim every pick in opened.named {
+    every file in result.shot.plan.assets.files {
+      every id in studio.models[file].structures {
+        not (pick.is_excluded and studio.structures[id].is_called(pick.name))
+      }
+    }
+  }
 
   // It starts at the shot's level, or else at the finest that the catalog has.
   claim if opened.lod is some(lod) {
@@ -139,6 +176,20 @@ pub fn App.start_key(edit self) {
 }
 
 pub fn App.save(edit self, overwrites: Bool) {
+  // Her marks and her steps to undo stay as they are, even if it fails.
+  claim identical(@shot, old @shot) and @history == old @history
+
+  // It writes the current shot, which counts as saved only if that succeeded.
+  claim before ShotFile.save(_, written, is_forced) {
+    written == (old self).shot.to_picks() and is_forced == overwrites
+  }
+
+  claim if ShotFile.save returned _ {
+    identical(@saved, @shot)
+  } else {
+    identical(@saved, old @saved)
+  }
+
   edit file = @file else {
     @notice = "To save, name a file when you start: picker CATALOG SHOT"
     return
@@ -239,6 +290,14 @@ pub fn App.is_unsaved(self) -> Bool {
 
 // Whether q has to ask first.
 pub fn App.has_work_to_lose(self) -> Bool {
+  // If not, she has no marks, or the marks and the level are those that she opened or saved.
+  claim result
+    or if @file is none {
+      every mark in @shot.selection.marks { mark is :unmarked }
+    } else {
+      @shot.selection.marks == @saved.selection.marks and @shot.lod == @saved.lod
+    }
+
   if @file is none { @has_marks() } else { @is_unsaved() }
 }
 

@@ -39,7 +39,9 @@ pub type Catalog {
 }
   // The rules on the list are about positions. These make them true of the names that she reads.
   claim every id, structure in @structures { @by_name.get(spelling.key(structure.name)) == id }
-  claim every _, id in @by_name { id < @structures.size }
+  claim every key, id in @by_name {
+    id < @structures.size and spelling.key(@structures[id].name) == key
+  }
   claim has_no_side_of_another(@structures)
   claim every structure in @structures { structure.is_on_named_side() }
   claim every structure in @structures {
@@ -81,6 +83,14 @@ spec fn Structure.is_on_named_side(self) -> Bool {
   }
 }
 
+// Whether a name in a shot stands for this structure.
+pub spec fn Structure.is_called(self, name: Str) -> Bool {
+  key = spelling.key(@name)
+  key == spelling.key(name)
+    or key == spelling.key(with_side(name, :left))
+    or key == spelling.key(with_side(name, :right))
+}
+
 fn with_side(name: Str, side: Side) -> Text { "{name} ({side.name})" }
 
 pub fn parse(structures_csv: Str, models_csv: Str) -> Catalog {
@@ -106,6 +116,9 @@ pub fn Catalog.find(self, name: Str) -> Size? { @by_name.get(spelling.key(name))
 // Returns the structures that a name in a shot stands for: the one that has it, or those that have
 // it with a side.
 pub fn Catalog.find_all(self, name: Str) -> List<Size> {
+  claim every id in result { id < @structures.size }
+  claim every id, structure in @structures { result.has(id) == structure.is_called(name) }
+
   found = [@find(name), @find(with_side(name, :left)), @find(with_side(name, :right))]
   found.filter_map(id => id)
 }

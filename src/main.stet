@@ -89,7 +89,8 @@ pub fn main() -> u8 {
     if app.wants_print and ending is not :interrupted { print_list called }
   }
 
-  // With --print, it's printed at once, and there's no screen.
+  // With --print, it's printed at once, with no screen, and so no file is written.
+  claim never uses files except [files.read, run_on_screen]
   claim after open_app(options) returned _ {
     if options.print { print_list called and run_on_screen never called }
   }

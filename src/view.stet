@@ -33,6 +33,9 @@ pub fn show(edit app: App) {
       or any ui.is_pressed(key) returned true { key is :char('y' | 'p') }
   }
 
+  // Rule 12: only w and p save.
+  claim never uses files except [save_key, print_key]
+
   ui.intercept_keys(_ => {
     app.start_key()
     false
@@ -73,6 +76,9 @@ fn detail_and_undo_keys(edit app: App) {
 }
 
 fn save_key(edit app: App) {
+  claim never uses files except [App.save]
+  claim before App.save(_, _) { ui.is_pressed(:char('w')) returned true }
+
   help = if app.file is none { "" } else { "save" }
   if ui.is_pressed(:char('w'), help: help) { app.save(overwrites: app.may_overwrite) }
 }
@@ -82,6 +88,14 @@ fn print_key(edit app: App) {
   claim if ui.is_pressed(:char('p')) returned true {
     app.wants_print or (app.is_unsaved() and app.save_failure is not none and ui.quit never called)
   }
+
+  // p saves only an unsaved shot, never overwrites, and never quits with the shot unsaved.
+  claim never uses files except [App.save]
+  claim before App.save(current, overwrites) {
+    ui.is_pressed(:char('p')) returned true and current.is_unsaved() and not overwrites
+  }
+
+  claim if ui.quit called { not app.is_unsaved() }
 
   if not ui.is_pressed(:char('p'), help: "print") { return }
   if app.is_unsaved() { app.save(overwrites: false) }
