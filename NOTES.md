@@ -1,7 +1,7 @@
 # Notes
 
 ## Open questions
-There are none.
+- If the catalog has no Plantaris, should `exclude Plantaris` keep `include Plantaris (left)` from being listed as missing? For now it doesn't. They're two unknown names, so both are kept and listed, and the exclusion wins once the catalog has that structure.
 
 ## Rules that must always hold
 1. No structure is in two of my files, however I reached it, and even if it only came along in a combined model.
@@ -34,7 +34,6 @@ There are none.
 - It starts at the shot's level of detail, or else the finest that the catalog has. Only d changes the level, and that isn't a step that u undoes.
 - Without SHOT, q asks first if anything is marked, and the selection is lost if the list can't be printed. With it, q asks only if the shot is unsaved. Ctrl-C quits at once, and neither saves nor prints.
 - In a shot's file, `lod`, `include` and `exclude` are in lower case, and a level is only digits. A tab or any other kind of space may stand around those words and around a name, but a tab inside a name is a control character.
-- Names that the catalog doesn't have are the same only if they compare as the same. So with `include Plantaris (left)` and `exclude Plantaris`, both are kept and both are listed, and the exclusion wins once the catalog has that structure.
 - A shot with no file yet isn't unsaved until its marks or level change, so until then only w makes the file. A save never makes a folder.
 - After a save is refused because the file has appeared or changed, w overwrites whatever the file has by then. Any other key withdraws that offer, though p is refused in the same way and so makes it again. A click isn't a key.
 - If p can't save at the question about quitting, the question closes.

@@ -3,8 +3,10 @@
 Browses a studio's anatomical models by body region and by organ system at once, and prints a shot's asset list with nothing doubled.
 
     stet build
-    tmp/main sample               # The list is printed when you press p.
-    tmp/main sample > shot.txt    # The screen still appears, and the list goes to the file.
+    tmp/main sample                      # The list is printed when you press p.
+    tmp/main sample > list.txt           # The screen still appears, and the list goes to the file.
+    tmp/main sample knee.shot            # Opens a saved shot, or starts one.
+    tmp/main sample knee.shot --print    # Prints its list at once, and needs no terminal.
 
 The two trees are on the left. The panel at the top right has the structures that are under both the current region and the current system, and the one below it has the list as it will be printed.
 
@@ -18,8 +20,9 @@ The two trees are on the left. The panel at the top right has the structures tha
 | s | Shows both sides, the left or the right |
 | d | Goes to the next level of detail |
 | u | Undoes the last change to the selection |
-| p | Prints the list and quits |
-| q | Quits without printing |
+| w | Saves the shot, if you named a file for it |
+| p | Saves the shot if it's unsaved, prints the list and quits |
+| q | Quits without saving or printing |
 
 `[+]` is included, `[x]` is excluded and `[~]` is a mix. Including a branch leaves its exclusions in place. To lift one, clear it, or include that one structure.
 
@@ -36,6 +39,22 @@ For a left knee's ligaments and veins without its nerves, type `/left knee lig` 
 
     Not at LOD 1 (1):
       great_saphenous_vein_l_lod0.glb
+
+## Saved shots
+`picker CATALOG SHOT` keeps your marks and level in the file SHOT. It's UTF-8 text that you can also write by hand, with its lines in any order:
+
+    lod 1
+    include Popliteal artery (left)
+    exclude Tibial nerve
+
+- `lod` is from 0 to 255, at most once. Without it, the level is the catalog's finest. A line that's none of these three, and isn't blank, is refused with its number.
+- Names are compared as in the catalog. One without a side stands for every structure that has that name with a side, and a save then writes each side on its own line. Where lines disagree, the exclusion wins.
+- **Synonyms don't count, and a renaming is never guessed.** If the catalog renames something that you excluded, it isn't excluded under its new name until you mark it again.
+- A name that the catalog doesn't have stays in the shot, and applies again if the catalog regains it. Meanwhile the list has it under "Missing", or under "Excluded, but not in the catalog". To drop one, edit the file.
+
+The top line says "unsaved" while your marks or level differ from those last opened or saved. If a save fails, the picker stays open and says why. It also fails if the file has appeared or changed since you opened or saved it, and then w, as the very next key, overwrites it. A save writes a hidden file beside the shot and renames it, so you need to be able to write in that folder, and a crash may leave a hidden file there.
+
+`--print` writes no file, and exits with 2 if SHOT isn't given or doesn't exist.
 
 ## How files are chosen
 Of the lists that double nothing and have nothing excluded, it picks the one that covers most of what you included. Ties go to the fewest structures that you didn't ask for, then the nearest level of detail, then the fewest files, and then the fewest polygons. If the combined models overlap in too many ways to try in about a second, it uses the best list that it found, and says so.
@@ -73,28 +92,38 @@ The proofs are about calls that return. They don't rule out a panic, after which
 - The total is the sum of the chosen files' polygons.
 - The reason that's found for a missing structure is true.
 
-The text that's printed is that of the list that you ended with, at most once, and never after an interruption. That the text describes the files correctly, that the preview draws it, and that no other list is better are only tested.
+The text that's printed is that of the list that you ended with, or with `--print` the one that was opened, at most once, and never after an interruption. That the text describes the files correctly, that the preview draws it, and that no other list is better are only tested.
 
 **Marking.**
 - In a tree, i, x and c mark exactly the structures that are under both the region and the system, on the chosen side and found by the search, except that i leaves exclusions in place. No key there but c lifts an exclusion, apart from undoing it.
 - Among the structures, a key marks at most one, which is on show, and changes no other.
 - So with one side chosen, i, x and c never change the mark of a structure that's on the other.
 - Only i, x, c and u change the selection. Each change is one step to undo, and u restores the selection exactly.
-- It starts with nothing marked, at the catalog's finest level. Only d changes the level, and that's not a step to undo.
+- It starts with nothing to undo, and with only the shot's marks, at the shot's level or else the catalog's finest. Only d changes the level, and that's not a step to undo.
 - A new search moves both trees to their roots.
-- q alone never quits with anything marked, and p asks for the list.
+- q alone never quits with an unsaved shot or, without SHOT, with anything marked. p asks for the list, unless it can't save.
 
 Which words match a search, which branches a structure is under, which panel gets a key, which branch or row has the cursor, and which level comes next are only tested. So is that u, d, p and typing a search reach the code that's proved for them.
+
+**Saved shots.** These are about the names and the level that are read from a file, or handed over to be written. For any catalog:
+- A structure opens as excluded if any line excludes it, and otherwise as included if any line includes it. So nothing that's excluded by name is in a chosen file, and the rules on the list apply to the rest.
+- Each name that the catalog lacks is kept, as an exclusion if any line excludes it, and no key changes those names.
+- What a save hands over gives exactly your marks and level again with the same catalog, and ends with all the unknown names.
+- A save leaves your marks and your steps to undo alone, and the shot counts as saved only if writing it succeeded.
+- Only w and p save, and `--print` writes no file. p saves only an unsaved shot, never asks for an overwrite, and never quits with the shot unsaved.
+
+Reading and writing the file's text, noticing that someone else has changed it, when w overwrites, and that a failed or interrupted save leaves a whole file are only tested. So are the unknown names' order, spelling and lines in the list, and that a reopened shot prints the same list. Two pickers take turns to save, but another program's change in the instant before the file is replaced can be lost.
 
 **The catalog.** In one that's accepted, no two structures or files have the same name, no structure's name is another's with `(left)` or `(right)` after it, and each model has at least one structure, all of them known and none twice. A structure is on the side that its name ends in, and on neither if it ends in neither. That it says what the CSV files say, that a good one is accepted, and which spellings count as the same name are only tested. Nothing notices one structure that's listed under two different names.
 
 ## What's tested
-- src/keys.tests presses generated keys on generated catalogs, in the program and in a plain twin that keeps its own marks, level, history and position. After each key it compares all four panels. Page Up, Page Down and clicks have only a few cases, in src/view.tests, and the mouse wheel has none.
+- src/keys.tests presses generated keys on generated catalogs, in the program and in a plain twin that keeps its own marks, level, history and position. After each key it compares all four panels. It does the same on generated shots, whose file others change or delete meanwhile, and there it also compares the file, and reopens it after each w that saves. Page Up, Page Down and clicks have only a few cases, in src/view.tests, and the mouse wheel has none.
 - src/judge.tests checks every line of a list, and that it's the best, by trying every set of files. That's on catalogs of up to 8 structures and 7 files. The search by itself is also tried on tangles of 18 files.
 - src/planner.tests checks that a list whose search was cut short is no worse than one with no search, and that no model would improve it by replacing its structures' own files.
 - src/search.tests tries apostrophes at each place in a word, in names, synonyms and branches.
 - src/view.tests checks that a search of up to 20 characters is seen whole on 40 to 80 columns, after each letter and after Enter.
 - src/main.tests checks the exit codes, that the terminal is put back, and the line that's given for text that isn't UTF-8.
-- test/large.py runs the built program on 9,600 structures and over 30,000 files, and checks the rules on what it prints. Nothing checks how near those lists are to the best.
+- src/shots.tests runs the whole program on a simulated disk. Before each file operation of a save, it tries a kill, SIGTERM, a power cut, a failing disk and a second picker's save.
+- test/large.py runs the built program on 9,600 structures and over 30,000 files, and checks the rules on what it prints. It also saves and reopens a shot that has all of them, and 50,000 unknown names. Nothing checks how near those lists are to the best.
 
 Indexes and arithmetic that the compiler can't prove safe are checked at run time.
