@@ -1,7 +1,8 @@
 # Notes
 
 ## Open questions
-- If the catalog has no Plantaris, should `exclude Plantaris` keep `include Plantaris (left)` from being listed as missing? For now it doesn't. They're two unknown names, so both are kept and listed, and the exclusion wins once the catalog has that structure.
+- Should a `use` line put a file on the list even if it has something excluded, or nothing included? For now it doesn't, since rules 2 and 5 forbid that. The file is listed as not used, with that reason, and comes onto the list as soon as the marks allow it.
+- If two files that a shot asks for share a structure, which should stay? Rule 1 allows only one. For now it's the earlier line's, even if the later file would cover more, so that changing the level never swaps them.
 
 ## Rules that must always hold
 1. No structure is in two of my files, however I reached it, and even if it only came along in a combined model.
@@ -16,12 +17,17 @@
 10. However the catalog changes, nothing that my shot excludes by name is in my files, and everything else that it includes is in one file or listed as missing.
 11. A save never drops a mark, and one that fails or is interrupted never leaves a partly written shot.
 12. SHOT is the only file that the picker changes, and only w and p change it.
+13. Every file that my shot asks for is either on my list or listed as not used, and never both.
+14. A save never drops a `use` line, apart from repeats.
+15. A shot with no `use` line prints and saves exactly as it did before there were such lines.
 
 ## Other rules
 - Including a branch leaves its exclusions in place. She lifts one by clearing it, or by including that one structure.
-- A combined model may bring along structures that she hasn't marked, even of the other side, but only when that covers more of her selection. The list names them.
+- A combined model may bring along structures that she hasn't marked, even of the other side, but only when that covers more of her selection, or she asked for that file. The list names them.
 - If a structure has no model at her level of detail, the nearest level stands in, and the list says so. The structure isn't called missing.
 - A structure whose only models would double something is missing, with that reason, and the picker decides which to leave out.
+- A file that she asks for gets the first of these reasons that's true, and is on the list if none is: it's not in the catalog, it has something excluded, it has nothing included, or it overlaps a file that she asked for earlier and got. Sharing a structure that she hasn't marked counts as overlapping.
+- A file that she asks for stays even if that leaves something missing, whose only models overlap it.
 - A structure that isn't paired is on one side if its name ends in a space and "(left)" or "(right)", compared as names are. Any other, even "Left ventricle", is on show, and so is marked with its branch, whichever side is chosen. A pair has both sides, whatever its name.
 - A search matches the beginnings of words, in any order, whatever their case and accents. Every word has to match.
 - A search ignores punctuation, so one that has nothing else finds everything.
@@ -33,9 +39,10 @@
 - Branches and structures are in the catalog's order, and the printed files are in order of name.
 - It starts at the shot's level of detail, or else the finest that the catalog has. Only d changes the level, and that isn't a step that u undoes.
 - Without SHOT, q asks first if anything is marked, and the selection is lost if the list can't be printed. With it, q asks only if the shot is unsaved. Ctrl-C quits at once, and neither saves nor prints.
-- In a shot's file, `lod`, `include` and `exclude` are in lower case, and a level is only digits. A tab or any other kind of space may stand around those words and around a name, but a tab inside a name is a control character.
+- In a shot's file, `lod`, `use`, `include` and `exclude` are in lower case, and a level is only digits. A tab or any other kind of space may stand around those words and around a name or a file's name, but a tab inside either is a control character.
+- If the catalog has no Plantaris, `exclude Plantaris` and `include Plantaris (left)` are two unknown names, so both are kept and listed. The exclusion wins once the catalog has that structure.
 - A shot with no file yet isn't unsaved until its marks or level change, so until then only w makes the file. A save never makes a folder.
-- After a save is refused because the file has appeared or changed, w overwrites whatever the file has by then. Any other key withdraws that offer, though p is refused in the same way and so makes it again. A click isn't a key.
+- After a save is refused because the file has appeared or changed, w overwrites whatever the file has by then, even a mark or a `use` line that was written there meanwhile. Any other key withdraws that offer, though p is refused in the same way and so makes it again. A click isn't a key.
 - If p can't save at the question about quitting, the question closes.
 - A save waits up to 5 seconds for another picker that's saving the same shot, and then fails.
 - "unsaved" is at the end of the top line, and is left out only if the search as typed wouldn't fit beside it. With no search, the counts, the level and the side give way to it if they have to.
