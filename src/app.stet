@@ -17,6 +17,8 @@ pub type Shot {
   pub readonly selection: Selection,
   // The names in the shot's file that the catalog doesn't have.
   pub readonly unknown: Frozen<List<Pick>>,
+  // The model files that it asks for, each once and in its order, whether or not they can be used.
+  pub readonly asked: Frozen<List<Text>>,
   pub readonly lod: Lod,
   pub readonly plan: Plan,
   pub readonly report: List<Text>,
@@ -31,13 +33,14 @@ fn Shot.new(
   take studio: Frozen<Catalog>,
   take selection: Selection,
   take unknown: Frozen<List<Pick>>,
+  take asked: Frozen<List<Text>>,
   lod: Lod,
 ) -> Shot {
   proved require every pick in unknown.value { naming.is_unknown(pick.name, studio.value) }
 
   plan = planner.plan(studio.models, selection.marks, lod)
   lines = report.lines(studio.value, selection.marks, unknown.value, lod, plan)
-  Shot { studio, selection, unknown, lod, plan, report: lines }
+  Shot { studio, selection, unknown, asked, lod, plan, report: lines }
 }
 
 fn Shot.open(take studio: Catalog, opened: Picks) -> Shot {
@@ -45,7 +48,8 @@ fn Shot.open(take studio: Catalog, opened: Picks) -> Shot {
   lod = opened.lod else studio.lods().first() else 0
   selection = naming.to_selection(studio, opened.named)
   unknown = naming.unknown(studio, opened.named)
-  Shot.new(Frozen.of(studio), selection, Frozen.of(unknown), lod)
+  asked = Set.of(opened.asked).keys()
+  Shot.new(Frozen.of(studio), selection, Frozen.of(unknown), Frozen.of(asked), lod)
 }
 
 // Returns what a save writes.
@@ -60,7 +64,8 @@ pub fn Shot.to_picks(self) -> Picks {
 
   claim result.named.last_items(@unknown.value.size) == @unknown.value
 
-  Picks { lod: @lod, named: naming.from_marks(@studio.value, @selection.marks) + @unknown.value }
+  named = naming.from_marks(@studio.value, @selection.marks) + @unknown.value
+  Picks { lod: @lod, asked: @asked.value, named }
 }
 
 pub fn Shot.missing_count(self) -> Int {
@@ -314,7 +319,7 @@ fn App.change_selection(edit self, take next: Selection) {
 }
 
 fn App.change_shot(edit self, take selection: Selection, lod: Lod) {
-  @shot = Frozen.of(Shot.new(@shot.studio, selection, @shot.unknown, lod))
+  @shot = Frozen.of(Shot.new(@shot.studio, selection, @shot.unknown, @shot.asked, lod))
 }
 
 table past_tense(mark: Mark) -> Str {

@@ -6,11 +6,12 @@ import ./sheet { Mistake }
 // One `include` or `exclude` line.
 pub data Pick { name: Text, is_excluded: Bool }
 
-// `named` is in the file's order, and may repeat or contradict itself.
-pub data Picks { lod: Lod? = none, named: List<Pick> = [] }
+// `asked` has the file on each `use` line. Both lists are in the shot's order and may have repeats,
+// and `named` may contradict itself.
+pub data Picks { lod: Lod? = none, asked: List<Text> = [], named: List<Pick> = [] }
 
 table Problem  | message: Str {
-  unknown_word | "a line has to be \"lod N\", \"include NAME\" or \"exclude NAME\""
+  unknown_word | "a line has to be \"lod N\", \"use FILE\", \"include NAME\" or \"exclude NAME\""
   bad_lod      | "\"lod\" needs a whole number from 0 to 255"
   second_lod   | "\"lod\" is given twice"
   no_name      | "the name is blank"
@@ -37,19 +38,24 @@ fn Picks.add_line(edit self, line: Str) {
       number = rest.parse_digits(10) else fail Problem.bad_lod
       @lod = some(Lod.of(number) else fail Problem.bad_lod)
     }
-    "include" | "exclude" => {
-      if rest.is_empty() { fail Problem.no_name }
-      if rest.chars.any(char => char.is_unsafe_to_print()) { fail Problem.unprintable }
-      @named.push(Pick { name: rest, is_excluded: word == "exclude" })
-    }
+    "use" => @asked.push(read_name(rest))
+    "include" | "exclude" =>
+      @named.push(Pick { name: read_name(rest), is_excluded: word == "exclude" })
     else => fail Problem.unknown_word
   }
+}
+
+fn read_name(text: Str) -> Text {
+  if text.is_empty() { fail Problem.no_name }
+  if text.chars.any(char => char.is_unsafe_to_print()) { fail Problem.unprintable }
+  text
 }
 
 // Returns the text of the file.
 pub fn Picks.text(self) -> Text {
   var text = ""
   if @lod is some(lod) { text.add("lod {lod}\n") }
+  for file in @asked { text.add("use {file}\n") }
   for pick in @named {
     text.add("{if pick.is_excluded { "exclude" } else { "include" }} {pick.name}\n")
   }

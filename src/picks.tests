@@ -7,6 +7,17 @@ test "the lines come in any order, and the level is written first" {
     == "lod 255\nexclude B\ninclude A\ninclude A\n"
 }
 
+test "the files that it asks for are written straight after the level" {
+  expect rewritten("use b.glb\ninclude A\nuse a.glb\nlod 1")
+    == "lod 1\nuse b.glb\nuse a.glb\ninclude A\n"
+}
+
+test "a file's name is the rest of the line, without the spaces around it" {
+  gap = each(" ", "   ", "\t", "\u{a0}")
+  expect parse("knee.shot", "{gap}use{gap}rigs/Knee  v2; #1.glb{gap}\r\n")
+    == Picks { asked: ["rigs/Knee  v2; #1.glb"] }
+}
+
 test "a file with no lines has no level and no names" {
   expect parse("knee.shot", each("", "\u{feff}", "\n \r\n\t\n")) == Picks {}
 }
@@ -26,6 +37,12 @@ test "anything else is refused with its file and line" {
     "# a note",
     "include",
     "exclude  ",
+    "use",
+    "use \t ",
+    "Use a.glb",
+    "usea.glb",
+    "use knee\trig.glb",
+    "use \x1b[2J",
     "lod",
     "lod 256",
     "lod -1",
@@ -76,6 +93,14 @@ test "any name that a catalog accepts is read back as it was written" {
   for name in pieces.flat_map(a => pieces.flat_map(b => pieces.map(c => "{a}{b}{c}"))) {
     studio = samples.from_rows("{name},no,Leg,Bones,", "") catch _ { continue }
     picks = Picks { named: [Pick { name: studio.structures[0].name, is_excluded: true }] }
+    expect parse("knee.shot", picks.text()) == picks
+  }
+}
+
+test "any file's name that a catalog accepts is read back as it was written" {
+  for name in pieces.flat_map(a => pieces.flat_map(b => pieces.map(c => "{a}{b}{c}"))) {
+    studio = samples.from_rows("A,no,Leg,Bones,", "{name},0,1,A") catch _ { continue }
+    picks = Picks { asked: [studio.models[0].file] }
     expect parse("knee.shot", picks.text()) == picks
   }
 }

@@ -317,6 +317,29 @@ test "if the shot's folder is gone, the picker stays open with her marks" with s
   })
 }
 
+const rigged = "use knee rig v2.glb | exclude kneecap | use Femur_l_lod1.glb"
+  + " | include Femur (left) | use   knee rig v2.glb"
+
+test "w writes each use line once, after the level, whatever she has pressed" with scenarios {
+  in_studio(() => {
+    write_shot(rigged)
+    process = start()
+    asked = "use knee rig v2.glb | use Femur_l_lod1.glb"
+    _ = press(process, "w")
+    expect_shot("lod 0 | {asked} | include Femur (left) | exclude kneecap")
+    _ = press(process, "xucdw")
+    expect_shot("lod 1 | {asked} | exclude kneecap")
+  })
+}
+
+test "a use line with no file, or a tab inside its file, is refused" with scenarios {
+  in_studio(() => {
+    write_shot("include Femur (left) | {each("use", "use knee\trig.glb")}")
+    expect refusal("studio knee.shot{each("", " --print")}")
+      .starts_with("picker: knee.shot, line 2: ")
+  })
+}
+
 // This is more file operations than a save makes.
 const max_operations = 30
 
