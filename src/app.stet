@@ -24,7 +24,12 @@ pub type Shot {
   pub readonly report: List<Text>,
 }
   // The files and the text are always those of this selection and this level.
-  claim @plan == planner.plan(@studio.models, @selection.marks, @lod)
+  claim @plan == planner.plan(
+    @studio.models,
+    @selection.marks,
+    @lod,
+    asked: @studio.find_models(@asked.value),
+  )
   claim @report == report.lines(@studio.value, @selection.marks, @unknown.value, @lod, @plan)
   claim @plan.assets.keeps_rules(@studio.models, @selection.marks)
   claim every pick in @unknown.value { naming.is_unknown(pick.name, @studio.value) }
@@ -38,7 +43,7 @@ fn Shot.new(
 ) -> Shot {
   proved require every pick in unknown.value { naming.is_unknown(pick.name, studio.value) }
 
-  plan = planner.plan(studio.models, selection.marks, lod)
+  plan = planner.plan(studio.models, selection.marks, lod, asked: studio.find_models(asked.value))
   lines = report.lines(studio.value, selection.marks, unknown.value, lod, plan)
   Shot { studio, selection, unknown, asked, lod, plan, report: lines }
 }

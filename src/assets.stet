@@ -70,9 +70,7 @@ spec fn AssetList.has_no_room_for_missing(self, models: [Model], marks: [Mark]) 
 pub fn assemble(models: [Model], marks: [Mark], proposed: [Size]) -> AssetList {
   claim result.keeps_rules(models, marks)
 
-  var draft = Draft { files: [], covered: List.filled(marks.size, false) }
-  for file in proposed { draft.offer(file, models, marks) }
-
+  var draft = Draft.new(models, marks, proposed)
   for file in 0..models.size {
     invariant every earlier in 0..file { draft.has_no_room_for(models[earlier], marks) }
 
@@ -88,6 +86,12 @@ pub fn assemble(models: [Model], marks: [Mark], proposed: [Size]) -> AssetList {
 
   polygons = draft.files.sum(file => Int(models[file].polygons))
   AssetList { files: draft.files, missing, polygons }
+}
+
+// Returns whether each structure is in one of these models that `assemble` would take, if they were
+// proposed first.
+pub fn covered_by(models: [Model], marks: [Mark], proposed: [Size]) -> List<Bool> {
+  Draft.new(models, marks, proposed).covered
 }
 
 // The files that have been taken so far, and whether each structure is in one of them.
@@ -106,6 +110,12 @@ spec fn Draft.has_no_room_for(self, model: Model, marks: [Mark]) -> Bool {
   not has_mark(model, marks, :included)
     or has_mark(model, marks, :excluded)
     or any id in model.structures { @covered.get(id) == true }
+}
+
+fn Draft.new(models: [Model], marks: [Mark], proposed: [Size]) -> Draft {
+  var draft = Draft { files: [], covered: List.filled(marks.size, false) }
+  for file in proposed { draft.offer(file, models, marks) }
+  draft
 }
 
 fn Draft.offer(edit self, file: Size, models: [Model], marks: [Mark]) {

@@ -34,6 +34,7 @@ pub type Catalog {
   pub readonly structures: List<Structure> = [],
   pub readonly models: List<Model> = [],
   by_name: Map<Text, Size> = Map(),
+  by_file: Map<Text, Size> = Map(),
   // The keys that each structure's name would have with a side after it.
   side_keys: Set<Text> = Set(),
 }
@@ -98,14 +99,8 @@ pub fn parse(structures_csv: Str, models_csv: Str) -> Catalog {
   headings = ["name", "paired", "region", "system", "synonyms"]
   for row in sheet.rows(structures_file, structures_csv, headings) { catalog.add_structures(row) }
 
-  var files = Set<Text>()
   for row in sheet.rows(models_file, models_csv, ["file", "lod", "polygons", "contains"]) {
-    // This is why a file that `files` lacks differs from every earlier one.
-    invariant every known in catalog.models { files.has(known.file) }
-
-    model = catalog.read_model(row)
-    if not files.add(model.file) { fail row.mistake("\"{model.file}\" is listed twice") }
-    catalog.models.push(model)
+    catalog.add_model(row)
   }
 
   catalog
@@ -121,6 +116,14 @@ pub fn Catalog.find_all(self, name: Str) -> List<Size> {
 
   found = [@find(name), @find(with_side(name, :left)), @find(with_side(name, :right))]
   found.filter_map(id => id)
+}
+
+// File names are compared exactly.
+pub fn Catalog.find_model(self, file: Str) -> Size? { @by_file.get(file) }
+
+// Returns the models that have these files, in the same order, and leaves out any that it lacks.
+pub fn Catalog.find_models(self, files: [Text]) -> List<Size> {
+  files.filter_map(file => @find_model(file))
 }
 
 // Returns the levels of detail that the studio uses, finest first.
@@ -182,6 +185,14 @@ fn place(edit hierarchy: Tree, row: Row, heading: Str) -> List<Size> {
   }
 
   branches
+}
+
+fn Catalog.add_model(edit self, row: Row) {
+  model = @read_model(row)
+  if @by_file.has(model.file) { fail row.mistake("\"{model.file}\" is listed twice") }
+
+  @by_file[model.file] = @models.size
+  @models.push(model)
 }
 
 fn Catalog.read_model(self, row: Row) -> Model {

@@ -11,10 +11,17 @@ const max_search_steps = 20_000_000
 // `is_best` is false if the search was cut short, so that a better list may exist.
 pub data Plan { assets: AssetList, is_best: Bool }
 
-pub fn plan(models: [Model], marks: [Mark], lod: Lod, max_steps: Int = max_search_steps) -> Plan {
+// The models that she `asked` for come first, in order, and the best others go around them.
+pub fn plan(
+  models: [Model],
+  marks: [Mark],
+  lod: Lod,
+  max_steps: Int = max_search_steps,
+  asked: [Size] = [],
+) -> Plan {
   claim result.assets.keeps_rules(models, marks)
 
-  versions = best_versions(models, marks, lod)
+  versions = best_versions(models, marks, lod, assets.covered_by(models, marks, asked))
   var singles = List<Size>(), combined = List<Candidate>()
   for structures, version in versions {
     if structures.size == 1 {
@@ -34,15 +41,21 @@ pub fn plan(models: [Model], marks: [Mark], lod: Lod, max_steps: Int = max_searc
   // A search that's cut short may leave room for more of the combined models.
   runners_up = combined.map(candidate => candidate.model)
   packed = packing.pack(combined, marks.size, max_steps)
-  proposed = packed.models + runners_up + singles
+  proposed = asked + packed.models + runners_up + singles
   Plan { assets: assets.assemble(models, marks, proposed), is_best: packed.is_best }
 }
 
-// Of the usable models that have the same structures, keeps the one that scores best.
-fn best_versions(models: [Model], marks: [Mark], lod: Lod) -> Map<List<Size>, Candidate> {
+// Of the usable models that have the same structures, keeps the one that scores best. It leaves out
+// those with a structure that's already `taken`.
+fn best_versions(
+  models: [Model],
+  marks: [Mark],
+  lod: Lod,
+  taken: [Bool],
+) -> Map<List<Size>, Candidate> {
   var versions = Map<List<Size>, Candidate>()
   for at, model in models {
-    if not assets.is_usable(model, marks) { continue }
+    if not assets.is_usable(model, marks) or model.structures.any(id => taken[id]) { continue }
     score = score_of(model, marks, lod)
     if versions.get(model.structures) is some(rival) and not score.beats(rival.score) { continue }
     versions[model.structures] = Candidate { model: at, structures: model.structures, score }
