@@ -30,7 +30,8 @@ pub type Shot {
     @lod,
     asked: @studio.find_models(@asked.value),
   )
-  claim @report == report.lines(@studio.value, @selection.marks, @unknown.value, @lod, @plan)
+  claim @report
+    == report.lines(@studio.value, @selection.marks, @unknown.value, @asked.value, @lod, @plan)
   claim @plan.assets.keeps_rules(@studio.models, @selection.marks)
   claim every pick in @unknown.value { naming.is_unknown(pick.name, @studio.value) }
 
@@ -44,7 +45,7 @@ fn Shot.new(
   proved require every pick in unknown.value { naming.is_unknown(pick.name, studio.value) }
 
   plan = planner.plan(studio.models, selection.marks, lod, asked: studio.find_models(asked.value))
-  lines = report.lines(studio.value, selection.marks, unknown.value, lod, plan)
+  lines = report.lines(studio.value, selection.marks, unknown.value, asked.value, lod, plan)
   Shot { studio, selection, unknown, asked, lod, plan, report: lines }
 }
 

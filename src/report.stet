@@ -12,8 +12,25 @@ table Gap      | explanation: Str {
   would_double | "only usable by doubling something"
 }
 
-// `unknown` has the shot's names that the catalog doesn't have.
-pub fn lines(studio: Catalog, marks: [Mark], unknown: [Pick], lod: Lod, plan: Plan) -> List<Text> {
+// Why a file that she asked for isn't on the list.
+table Obstacle | explanation: Str {
+  unknown      | "not in the catalog"
+  excluded     | "has something excluded"
+  not_included | "has nothing included"
+  would_double | "overlaps a file asked for earlier"
+}
+
+data Unused { file: Text, obstacle: Obstacle }
+
+// `unknown` has the shot's names that the catalog doesn't have, and `asked` has its `use` lines.
+pub fn lines(
+  studio: Catalog,
+  marks: [Mark],
+  unknown: [Pick],
+  asked: [Text],
+  lod: Lod,
+  plan: Plan,
+) -> List<Text> {
   files = plan.assets.files.sorted_by(file => studio.models[file].file[..])
   var out = file_table(studio, files)
   out.push("Total: {totals(plan)}")
@@ -29,6 +46,7 @@ pub fn lines(studio: Catalog, marks: [Mark], unknown: [Pick], lod: Lod, plan: Pl
 
   add_section(edit out, "Missing", missing)
   add_section(edit out, "Excluded, but not in the catalog", excluded)
+  add_section(edit out, "Asked for, but not used", unused_lines(studio, marks, asked, files))
   add_section(edit out, "Not selected, but in these files", extra_lines(studio, marks, files))
   add_section(
     edit out,
@@ -106,6 +124,25 @@ fn find_gaps(models: [Model], marks: [Mark]) -> List<Gap> {
   }
 
   gaps
+}
+
+fn unused_lines(studio: Catalog, marks: [Mark], asked: [Text], files: [Size]) -> List<Text> {
+  find_unused(studio, marks, asked, files).map(each => "{each.file}: {each.obstacle.explanation}")
+}
+
+fn find_unused(studio: Catalog, marks: [Mark], asked: [Text], files: [Size]) -> List<Unused> {
+  listed = Set.of(files.map(file => studio.models[file].file))
+  asked
+    .filter(file => not listed.has(file))
+    .map(file => Unused { file, obstacle: find_obstacle(studio, marks, file) })
+}
+
+// Returns the reason to give if she asked for this file and didn't get it.
+fn find_obstacle(studio: Catalog, marks: [Mark], file: Str) -> Obstacle {
+  at = studio.find_model(file) else return :unknown
+  structures = studio.models[at].structures
+  if structures.any(id => marks[id] is :excluded) { return :excluded }
+  if structures.any(id => marks[id] is :included) { :would_double } else { :not_included }
 }
 
 fn extra_lines(studio: Catalog, marks: [Mark], files: [Size]) -> List<Text> {

@@ -3,10 +3,17 @@ import ./plain { Drawn }
 import ./samples
 
 // Returns the report on a catalog whose structures are named A, B, C and so on.
-fn printed(models: Str, marks: [Mark], unknown: [Pick] = [], max_steps: Int = 1000) -> Text {
+fn printed(
+  models: Str,
+  marks: [Mark],
+  unknown: [Pick] = [],
+  max_steps: Int = 1000,
+  asked: [Text] = [],
+) -> Text {
   structures = "ABCDEF".char_list()[..marks.size].map(name => "{name},no,Leg,Bones,").join("\n")
   studio = samples.from_rows(structures, models)
-  lines(studio, marks, unknown, 0, planner.plan(studio.models, marks, 0, max_steps)).join("\n")
+  plan = planner.plan(studio.models, marks, 0, max_steps, studio.find_models(asked))
+  lines(studio, marks, unknown, asked, 0, plan).join("\n")
 }
 
 test "the files are in order of name, with a total and all that she should know about them" {
@@ -65,6 +72,33 @@ test "unknown names come last among the missing, or in the next section if they'
     """
 }
 
+test "the files that she asks for and doesn't get are listed in her order, each with its reason" {
+  models = "ab.glb,0,1,A;B\nbc.glb,0,2,B;C\ncd.glb,0,3,C;D\nb.glb,0,4,B\nd.glb,0,5,D"
+  asked: List<Text> = ["d.glb", "cd.glb", "b.glb", "AB.glb", "ab.glb", "bc.glb"]
+  unknown = [Pick { name: "Z", is_excluded: true }]
+  expect printed(models, [:included, :unmarked, :included, :excluded], unknown, asked: asked) == """
+    File    LOD  Polygons  Contains
+    ab.glb    0         1  A; B
+    Total: 1 file, 1 polygon
+
+    Missing (1):
+      C: only usable by doubling something
+
+    Excluded, but not in the catalog (1):
+      Z
+
+    Asked for, but not used (5):
+      d.glb: has something excluded
+      cd.glb: has something excluded
+      b.glb: has nothing included
+      AB.glb: not in the catalog
+      bc.glb: overlaps a file asked for earlier
+
+    Not selected, but in these files (1):
+      B: in ab.glb
+    """
+}
+
 test "an empty selection prints only its total" {
   expect printed("a.glb,0,1,A", [:unmarked]) == "Total: 0 files, 0 polygons"
 }
@@ -87,7 +121,7 @@ test "on any catalog, every line is true and the list is the best one" (
   marks = choices[..known.parts.size].map(choice => weighted[choice % weighted.size])
   request = Request.of(known.parts.map(part => part.name), marks, lod)
 
-  list = lines(studio, marks, [], lod, planner.plan(studio.models, marks, lod))
+  list = lines(studio, marks, [], [], lod, planner.plan(studio.models, marks, lod))
   judge.expect_true_list(list, known.files, request)
   judge.expect_best_list(list, known.files, request)
 }

@@ -418,6 +418,62 @@ test "a file that she asks for brings its other structures, and marks none" with
   })
 }
 
+test "a file that the catalog lacks isn't missing or unknown, and is used once it's there"
+    with scenarios {
+  in_studio(() => {
+    write_shot(rigged)
+    screen = press(start(), "")
+    expect screen.contains("1 name is not in the catalog.") and not screen.contains("missing")
+    expect printed() == """
+      File              LOD  Polygons  Contains
+      femur_l_lod0.glb    0    48,200  Femur (left)
+      Total: 1 file, 48,200 polygons
+
+      Excluded, but not in the catalog (1):
+        kneecap
+
+      Asked for, but not used (2):
+        knee rig v2.glb: not in the catalog
+        Femur_l_lod1.glb: not in the catalog
+
+      """
+
+    write_file("studio/models.csv", samples.models_csv + "knee rig v2.glb,0,90000,Femur (left)")
+    expect printed() == """
+      File             LOD  Polygons  Contains
+      knee rig v2.glb    0    90,000  Femur (left)
+      Total: 1 file, 90,000 polygons
+
+      Excluded, but not in the catalog (1):
+        kneecap
+
+      Asked for, but not used (1):
+        Femur_l_lod1.glb: not in the catalog
+
+      """
+  })
+}
+
+test "a file that her marks rule out stays in the shot, and comes back when they allow it"
+    with scenarios {
+  in_studio(() => {
+    write_shot("include Femur (left) | use femur_l_lod2.glb")
+    list = printed()
+    process = start()
+    (key, reason) = each(("x", "has something excluded"), ("c", "has nothing included"))
+    _ = press(process, "{key}w")
+    expect printed() == """
+      Total: 0 files, 0 polygons
+
+      Asked for, but not used (1):
+        femur_l_lod2.glb: {reason}
+
+      """
+
+    expect finish(process, "up") == list
+  })
+}
+
 // This is more file operations than a save makes.
 const max_operations = 30
 
