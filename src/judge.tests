@@ -4,13 +4,14 @@ import ./plain { File }
 import ./selection { Mark }
 
 // What she asked for, by name. `structures` is the whole catalog's, in order, and `unknown` has
-// the names that aren't among them.
+// the names that aren't among them. `asked` has the files on her `use` lines, each once.
 pub data Request {
   structures: List<Text>,
   included: Set<Text>,
   excluded: Set<Text>,
   lod: Int,
   unknown: List<(Mark, Text)> = [],
+  asked: List<Text> = [],
 }
 
 pub fn Request.of(structures: [Text], marks: [Mark], lod: Int) -> Request {
@@ -37,13 +38,14 @@ pub fn expect_true_list(printed: [Text], files: [File], request: Request) {
   }
 
   expect chosen.all(file => file.contains.any(name => request.included.has(name)))  // Rule 5.
-  expect printed.map(line => squeezed(line)) == request.lines(chosen, files)  // Rules 3 and 6.
+  expect request.granted(files).all(file => chosen.has(file))
+  expect printed.map(line => squeezed(line)) == request.lines(chosen, files)  // Rules 3, 6 and 13.
 }
 
-// Tries every set of files that doubles nothing and has nothing excluded.
+// Tries every set of files that doubles nothing, has nothing excluded and has those she's granted.
 pub fn expect_best_list(printed: [Text], files: [File], request: Request) {
   var lists = List<List<File>>()
-  lists.push([])
+  lists.push(request.granted(files))
   for file in files {
     if file.contains.any(name => request.excluded.has(name)) { continue }
     with_room = lists.filter(list => file.contains.all(name => not is_in(name, list)))
@@ -88,6 +90,32 @@ fn is_in(name: Str, files: [File]) -> Bool {
   files.any(file => file.contains.any(each => each == name))
 }
 
+// Returns the files that she asked for, but for those that rules 1, 2 and 5 keep out.
+fn Request.granted(self, files: [File]) -> List<File> {
+  var granted = List<File>()
+  for name in @asked {
+    if @objection(name, files, granted) is none {
+      granted += files.filter(file => file.name == name)
+    }
+  }
+
+  granted
+}
+
+fn Request.objection(self, name: Str, files: [File], granted: [File]) -> Text? {
+  file = files.first_where(each => each.name == name) else return "not in the catalog"
+  if file.contains.any(each => @excluded.has(each)) { return "has something excluded" }
+  if not file.contains.any(each => @included.has(each)) { return "has nothing included" }
+  if file.contains.any(each => is_in(each, granted)) { return "overlaps a file asked for earlier" }
+  none
+}
+
+fn Request.unused_lines(self, chosen: [File], files: [File]) -> List<Text> {
+  @asked.filter(name => chosen.all(file => file.name != name)).map(name => {
+    "{name}: {@objection(name, files, @granted(files)) else panic("it should have been used")}"
+  })
+}
+
 // Lower is better.
 fn Request.faults(self, chosen: [File]) -> (Int, Int, Int, Int, Int) {
   var extras = 0, distance = 0
@@ -117,6 +145,7 @@ fn Request.lines(self, chosen: [File], files: [File]) -> List<Text> {
   lines
     + section("Missing", missing + absent)
     + section("Excluded, but not in the catalog", @unknown_names(:excluded))
+    + section("Asked for, but not used", @unused_lines(chosen, files))
     + section("Not selected, but in these files", extras)
     + section("Not at LOD {@lod}", stand_ins)
 }

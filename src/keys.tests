@@ -15,8 +15,8 @@ import ./view
 
 with Fs, Disk, FileInfo, FileControl = FakeDisk.new()
 
-// There's room for every line of a generated catalog's panels.
-const screen_size = (220, 56)
+// There's room for every line of a generated catalog's panels. A list has at most 41.
+const screen_size = (220, 90)
 
 // The keys that do most are here more than once. An a, an e or an l only does anything in a search.
 const keys: List<Key> = "iiixxcdsuu/lae qnypw".char_list().map(letter => Key.char(letter))
@@ -122,10 +122,10 @@ fn play_shot(drawn: Drawn, earlier: Drawn, line_choices: [u8], choices: [u8]) {
 
 fn open_drawn_shot(edit model: Twin, parts: [Part], choices: [u8]) {
   level = choices[0] % 8
-  if level == 7 { return model.open(none, none, []) }
+  if level == 7 { return model.open(none, none, [], []) }
 
   lod: Int? = if level == 6 { none } else { level }
-  var text = "", lines = List<(Mark, Text)>()
+  var text = "", lines = List<(Mark, Text)>(), files = List<Text>()
   for choice in choices[1..] {
     whole = parts[choice % parts.size].name
     spellings: List<Text> = [
@@ -143,10 +143,15 @@ fn open_drawn_shot(edit model: Twin, parts: [Part], choices: [u8]) {
 
     text.add("{word} {name}\n")
     lines.push((mark, name))
+    if choice % 5 < 2 {
+      file = plain.file_name(choice / 5)
+      text.add("use {file}\n")
+      files.push(file)
+    }
   }
 
   if lod is some(given) { text.add("lod {given}\n") }
-  model.open(text, lod, lines)
+  model.open(text, lod, lines, files)
 }
 
 fn put_on_disk(model: Twin) {
@@ -196,6 +201,7 @@ fn expect_agreement(frame: tui.Frame, app: App, model: Twin) {
 
   var request = Request.of(parts.map(part => part.name), marks, model.lod)
   request.unknown = model.unknown
+  request.asked = model.asked
   judge.expect_true_list(app.shot.report, model.known.files, request)
   judge.expect_best_list(app.shot.report, model.known.files, request)
 

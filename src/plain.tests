@@ -117,6 +117,12 @@ pub fn Drawn.catalogs(self) -> (Plain, Catalog) {
   (Plain { parts, files }, samples.from_rows(structure_rows, model_rows))
 }
 
+// Returns the name of a file that every generated catalog has, or now and then of one that none
+// has.
+pub fn file_name(choice: u8) -> Text {
+  if choice % 8 == 7 { "F{choice % 3}.glb" } else { "f{choice % 8}.glb" }
+}
+
 fn routes(paths: [Text]) -> List<Route> {
   paths.map(path => path.split('/').map(name => Text(name)))
 }

@@ -112,6 +112,7 @@ test "on any catalog, every line is true and the list is the best one" (
   drawn: Drawn,
   choices: [u8; 8],
   level: u8,
+  file_choices: [u8; 4],
 ) {
   (known, studio) = drawn.catalogs()
   lod = level % 6
@@ -119,11 +120,15 @@ test "on any catalog, every line is true and the list is the best one" (
   // Most are included, since that's when files compete.
   weighted: [Mark] = [:included, :included, :unmarked, :included, :excluded]
   marks = choices[..known.parts.size].map(choice => weighted[choice % weighted.size])
-  request = Request.of(known.parts.map(part => part.name), marks, lod)
+  var request = Request.of(known.parts.map(part => part.name), marks, lod)
 
-  list = lines(studio, marks, [], [], lod, planner.plan(studio.models, marks, lod))
-  judge.expect_true_list(list, known.files, request)
-  judge.expect_best_list(list, known.files, request)
+  for line_count in 0..=file_choices.size {
+    request.asked = Set.of(file_choices[..line_count].map(choice => plain.file_name(choice))).keys()
+    plan = planner.plan(studio.models, marks, lod, asked: studio.find_models(request.asked))
+    list = lines(studio, marks, [], request.asked, lod, plan)
+    judge.expect_true_list(list, known.files, request)
+    judge.expect_best_list(list, known.files, request)
+  }
 }
 
 test "one usable model makes the reason a doubling, wherever it is among the excluded ones" {
