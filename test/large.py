@@ -100,7 +100,7 @@ def section(lines, title):
     return items
 
 
-def check(printed, models, included, excluded):
+def check(printed, models, included, excluded, asked=()):
     lines = printed.splitlines()
     end = next(at for at, line in enumerate(lines) if line.startswith("Total: "))
     files = [line.split()[0] for line in lines[1:end]]
@@ -123,6 +123,16 @@ def check(printed, models, included, excluded):
         f"{name}: in {file}" for name, file in extras
     )
 
+    unused, unavailable = [], set(excluded)
+    for file in asked:
+        names = models[file][1] if file in models else []
+        if unavailable.isdisjoint(names) and not included.isdisjoint(names):
+            unavailable.update(names)
+        else:
+            unused.append(file)
+    assert set(asked) - set(files) == set(unused), "the wrong files that she asked for are used"
+    assert [item.split(":")[0] for item in section(lines, "Asked for, but not used")] == unused
+
 
 def print_shot(folder, shot):
     command = [os.environ["PROGRAM"], folder, shot, "--print"]
@@ -131,21 +141,23 @@ def print_shot(folder, shot):
     )
 
 
-def check_shot(folder, models, names, excluded):
+def check_shot(folder, models, names, excluded, asked):
     """Opens, saves and reopens a shot of every structure, and 50,000 names that aren't any."""
     gone = [f"Gone {number}" for number in range(50_000)]
     shot = f"{folder}.shot"
     with open(shot, "w") as out:
         out.writelines(f"include {name}\n" for name in gone + names + gone)
         out.writelines(f"exclude {name.split(' (')[0]}\n" for name in sorted(excluded))
+        out.writelines(f"use {file}\n" for file in asked + asked[::-1])
 
     started = time.monotonic()
     printed = run_picker([folder, shot], "dp")
     assert print_shot(folder, shot) == printed, "it reopens with another list"
-    print(f"{shot}: {time.monotonic() - started:.2f} s")
-    check(printed, models, set(names + gone) - excluded, excluded)
+    print(f"{shot}: {len(asked)} files asked for, {time.monotonic() - started:.2f} s")
+    check(printed, models, set(names + gone) - excluded, excluded, asked)
 
-    lines = [f"{'exclude' if name in excluded else 'include'} {name}" for name in names + gone]
+    lines = [f"use {file}" for file in asked]
+    lines += [f"{'exclude' if name in excluded else 'include'} {name}" for name in names + gone]
     with open(shot) as saved:
         assert saved.read().splitlines() == ["lod 1"] + lines, "the saved shot is wrong"
 
@@ -173,7 +185,10 @@ def main():
             check(printed, models, included, excluded)
             assert (CUT_SHORT in printed) == (make_combined is tangled_models)
 
-        check_shot(folder, models, list(systems), first_system)
+        files = list(models) + [f"gone{number}.glb" for number in range(50_000)]
+        random.Random(2).shuffle(files)
+        for asked in [[], files[:1000], files]:
+            check_shot(folder, models, list(systems), first_system, asked)
 
 
 main()
