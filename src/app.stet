@@ -1,8 +1,9 @@
 // The program's state, and what the animator can do to it. This module knows nothing about the
 // screen.
 import io
+import ./assets
 import ./browser { Browser }
-import ./catalog { Catalog, Lod }
+import ./catalog { Catalog, Lod, Model }
 import ./naming
 import ./picks { Pick, Picks }
 import ./planner { Plan }
@@ -33,7 +34,26 @@ pub type Shot {
   claim @report
     == report.lines(@studio.value, @selection.marks, @unknown.value, @asked.value, @lod, @plan)
   claim @plan.assets.keeps_rules(@studio.models, @selection.marks)
+  claim grants(@plan.assets.files, @asked.value, @studio.models, @selection.marks)
   claim every pick in @unknown.value { naming.is_unknown(pick.name, @studio.value) }
+
+// Whether she gets each file that she asked for by name, unless rule 1, 2 or 5 forbids it. Only one
+// that she asked for earlier can take its place.
+spec fn grants(files: [Size], asked: [Text], models: [Model], marks: [Mark]) -> Bool {
+  every line, name in asked {
+    every file, model in models {
+      model.file != name
+        or files.has(file)
+        or assets.has_mark(model, marks, :excluded)
+        or not assets.has_mark(model, marks, :included)
+        or any other, rival in models {
+          files.has(other)
+            and asked[..line].has(rival.file)
+            and assets.share_structure(model, rival)
+        }
+    }
+  }
+}
 
 fn Shot.new(
   take studio: Frozen<Catalog>,
@@ -69,6 +89,7 @@ pub fn Shot.to_picks(self) -> Picks {
   }
 
   claim result.named.last_items(@unknown.value.size) == @unknown.value
+  claim result.asked == @asked.value  // Rule 14.
 
   named = naming.from_marks(@studio.value, @selection.marks) + @unknown.value
   Picks { lod: @lod, asked: @asked.value, named }
@@ -108,8 +129,9 @@ pub type App {
 }
   claim every method { identical(@shot.studio, old @shot.studio) }
 
-  // No key changes the unknown names.
+  // No key changes the unknown names, or the files that she asked for.
   claim every method { @shot.unknown.value == old @shot.unknown.value }
+  claim every method { @shot.asked.value == old @shot.asked.value }
 
   // Only a save changes what counts as saved.
   claim every method except [save] { identical(@saved, old @saved) }
@@ -155,6 +177,10 @@ pub fn App.new(take studio: Catalog, opened: Picks = Picks {}) -> App {
       }
     }
   }
+
+  // Rule 14: it keeps each `use` line, once, and adds none.
+  claim every file: Text { result.shot.asked.value.has(file) == opened.asked.has(file) }
+  claim result.shot.asked.value.all_distinct(file => file)
 
   // It starts at the shot's level, or else at the finest that the catalog has.
   claim if opened.lod is some(lod) {

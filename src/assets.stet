@@ -28,12 +28,34 @@ spec fn has_nothing_doubled(files: [Size], models: [Model]) -> Bool {
   }
 }
 
-spec fn has_mark(model: Model, marks: [Mark], mark: Mark) -> Bool {
+pub spec fn has_mark(model: Model, marks: [Mark], mark: Mark) -> Bool {
   any id in model.structures { marks.get(id) == mark }
 }
 
 spec fn overlaps(model: Model, files: [Size], models: [Model]) -> Bool {
   any id in model.structures { is_covered(id, files, models) }
+}
+
+pub spec fn share_structure(one: Model, other: Model) -> Bool {
+  any id in one.structures { other.structures.has(id) }
+}
+
+// Whether `files` has each proposed model, unless rule 2 or 5 forbids it, or it overlaps an earlier
+// one that `files` has.
+pub spec fn takes_in_order(
+  files: [Size],
+  proposed: [Size],
+  models: [Model],
+  marks: [Mark],
+) -> Bool {
+  every file in proposed { file < models.size } and every at, file in proposed {
+    files.has(file)
+      or has_mark(models[file], marks, :excluded)
+      or not has_mark(models[file], marks, :included)
+      or any earlier in proposed[..at] {
+        files.has(earlier) and share_structure(models[file], models[earlier])
+      }
+  }
 }
 
 // Rules 1 to 6 of NOTES.md, in order, for a list that was made for these marks.
@@ -69,10 +91,12 @@ spec fn AssetList.has_no_room_for_missing(self, models: [Model], marks: [Mark]) 
 // nothing.
 pub fn assemble(models: [Model], marks: [Mark], proposed: [Size]) -> AssetList {
   claim result.keeps_rules(models, marks)
+  claim takes_in_order(result.files, proposed, models, marks)
 
   var draft = Draft.new(models, marks, proposed)
   for file in 0..models.size {
     invariant every earlier in 0..file { draft.has_no_room_for(models[earlier], marks) }
+    invariant takes_in_order(draft.files, proposed, models, marks)
 
     draft.offer(file, models, marks)
   }
@@ -113,8 +137,17 @@ spec fn Draft.has_no_room_for(self, model: Model, marks: [Mark]) -> Bool {
 }
 
 fn Draft.new(models: [Model], marks: [Mark], proposed: [Size]) -> Draft {
+  claim result.is_sound(models, marks)
+  claim takes_in_order(result.files, proposed, models, marks)
+
   var draft = Draft { files: [], covered: List.filled(marks.size, false) }
-  for file in proposed { draft.offer(file, models, marks) }
+  for at, file in proposed {
+    invariant every taken in draft.files { proposed[..at].has(taken) }
+    invariant takes_in_order(draft.files, proposed[..at], models, marks)
+
+    draft.offer(file, models, marks)
+  }
+
   draft
 }
 
@@ -122,6 +155,7 @@ fn Draft.offer(edit self, file: Size, models: [Model], marks: [Mark]) {
   proved require @is_sound(models, marks)
   claim @is_sound(models, marks)
   claim @has_no_room_for(models[file], marks)
+  claim @files == old @files or @files == old @files + [file]
   claim every id in 0..marks.size {
     if (old @covered)[id] { @covered[id] }
   }

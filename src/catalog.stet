@@ -50,6 +50,8 @@ pub type Catalog {
       @side_keys.has(spelling.key(with_side(structure.name, side)))
     }
   }
+  claim every at, model in @models { @by_file.get(model.file) == at }
+  claim every file, at in @by_file { at < @models.size and @models[at].file == file }
   claim every i in 0..@models.size {
     every j in 0..i { @models[i].file != @models[j].file }
   }
@@ -119,10 +121,24 @@ pub fn Catalog.find_all(self, name: Str) -> List<Size> {
 }
 
 // File names are compared exactly.
-pub fn Catalog.find_model(self, file: Str) -> Size? { @by_file.get(file) }
+pub fn Catalog.find_model(self, file: Str) -> Size? {
+  claim if result is some(at) { at < @models.size }
+  claim every at, model in @models { (result == at) == (model.file == file) }
+
+  @by_file.get(file)
+}
 
 // Returns the models that have these files, in the same order, and leaves out any that it lacks.
 pub fn Catalog.find_models(self, files: [Text]) -> List<Size> {
+  claim every id in result { id < @models.size and files.has(@models[id].file) }
+  claim every line, file in files {
+    if @find_model(file) is some(id) {
+      any at, found in result {
+        found == id and every earlier in result[..at] { files[..line].has(@models[earlier].file) }
+      }
+    }
+  }
+
   files.filter_map(file => @find_model(file))
 }
 

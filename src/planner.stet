@@ -20,6 +20,7 @@ pub fn plan(
   asked: [Size] = [],
 ) -> Plan {
   claim result.assets.keeps_rules(models, marks)
+  claim assets.takes_in_order(result.assets.files, asked, models, marks)
 
   versions = best_versions(models, marks, lod, assets.covered_by(models, marks, asked))
   var singles = List<Size>(), combined = List<Candidate>()

@@ -1,5 +1,6 @@
 // The asset list as it's printed.
 import unicode
+import ./assets
 import ./catalog { Catalog, Lod, Model }
 import ./picks { Pick }
 import ./planner { Plan }
@@ -131,14 +132,39 @@ fn unused_lines(studio: Catalog, marks: [Mark], asked: [Text], files: [Size]) ->
 }
 
 fn find_unused(studio: Catalog, marks: [Mark], asked: [Text], files: [Size]) -> List<Unused> {
+  // Rule 13: each file that she asked for is either on the list or here, and never both.
+  claim every name in asked {
+    (any each in result { each.file == name })
+      != (any file in files { studio.models[file].file == name })
+  }
+
+  claim every each in result {
+    asked.has(each.file) and each.obstacle == find_obstacle(studio, marks, each.file)
+  }
+
   listed = Set.of(files.map(file => studio.models[file].file))
   asked
     .filter(file => not listed.has(file))
     .map(file => Unused { file, obstacle: find_obstacle(studio, marks, file) })
 }
 
-// Returns the reason to give if she asked for this file and didn't get it.
+// Returns the reason to give if she asked for this file and didn't get it. The planner passes
+// over a usable one only if it overlaps an earlier one.
 fn find_obstacle(studio: Catalog, marks: [Mark], file: Str) -> Obstacle {
+  claim (result is :unknown) == every model in studio.models { model.file != file }
+  claim every model in studio.models {
+    if model.file == file {
+      result
+        == if assets.has_mark(model, marks, :excluded) {
+          :excluded
+        } else if assets.has_mark(model, marks, :included) {
+          :would_double
+        } else {
+          :not_included
+        }
+    }
+  }
+
   at = studio.find_model(file) else return :unknown
   structures = studio.models[at].structures
   if structures.any(id => marks[id] is :excluded) { return :excluded }
