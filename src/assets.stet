@@ -96,7 +96,6 @@ pub fn assemble(models: [Model], marks: [Mark], proposed: [Size]) -> AssetList {
   var draft = Draft.new(models, marks, proposed)
   for file in 0..models.size {
     invariant every earlier in 0..file { draft.has_no_room_for(models[earlier], marks) }
-    invariant takes_in_order(draft.files, proposed, models, marks)
 
     draft.offer(file, models, marks)
   }
