@@ -44,10 +44,11 @@ For a left knee's ligaments and veins without its nerves, type `/left knee lig` 
 `picker CATALOG SHOT` keeps your marks and level in the file SHOT. It's UTF-8 text that you can also write by hand, with its lines in any order:
 
     lod 1
+    use popliteal_artery_l_lod0.glb
     include Popliteal artery (left)
     exclude Tibial nerve
 
-- `lod` is from 0 to 255, at most once. Without it, the level is the catalog's finest. A line that's none of these three, and isn't blank, is refused with its number.
+- `lod` is from 0 to 255, at most once. Without it, the level is the catalog's finest. A line that's none of these four, and isn't blank, is refused with its number.
 - Names are compared as in the catalog. One without a side stands for every structure that has that name with a side, and a save then writes each side on its own line. Where lines disagree, the exclusion wins.
 - **Synonyms don't count, and a renaming is never guessed.** If the catalog renames something that you excluded, it isn't excluded under its new name until you mark it again.
 - A name that the catalog doesn't have stays in the shot, and applies again if the catalog regains it. Meanwhile the list has it under "Missing", or under "Excluded, but not in the catalog". To drop one, edit the file.
@@ -56,8 +57,22 @@ The top line says "unsaved" while your marks or level differ from those last ope
 
 `--print` writes no file, and exits with 2 if SHOT isn't given or doesn't exist.
 
+## Keeping a file that you've animated
+A line `use FILE` puts that model file on your list, whatever your level, and the picker chooses the other files around it. FILE is the rest of the line, without the spaces around it, and has to match the catalog's file name exactly. These lines change no mark, and no key adds or removes them. A save writes them after `lod`, each once, in your order.
+
+**A file still has to fit your marks, and double nothing.** If you don't get it, the list has it under "Asked for, but not used", with the first of these reasons that's true. Its line stays in the shot, and applies again as soon as it can.
+
+| Reason | To get the file |
+|-|-|
+| not in the catalog | Check its spelling and case, or have it added to models.csv |
+| has something excluded | Clear that exclusion |
+| has nothing included | Include one of its structures |
+| overlaps a file asked for earlier | Move its line above the other's, since the earlier line wins |
+
+A file that you ask for stays even if something else is then missing, because its only models overlap that file. The picker reads a shot only when it starts, so reopen it after you edit these lines. Overwriting the changed file with w would lose your edit.
+
 ## How files are chosen
-Of the lists that double nothing and have nothing excluded, it picks the one that covers most of what you included. Ties go to the fewest structures that you didn't ask for, then the nearest level of detail, then the fewest files, and then the fewest polygons. If the combined models overlap in too many ways to try in about a second, it uses the best list that it found, and says so.
+The files that you ask for are taken first, as above. Of the lists that have those, double nothing and have nothing excluded, it picks the one that covers most of what you included. Ties go to the fewest structures that you didn't include, then the nearest level of detail, then the fewest files, and then the fewest polygons. If the combined models overlap in too many ways to try in about a second, it uses the best list that it found, and says so.
 
 ## The catalog
 A catalog is a folder with two UTF-8 CSV files, as in sample/. Other columns are ignored, and a mistake is reported with its line, as is text that isn't UTF-8.
@@ -84,7 +99,7 @@ Structures mustn't overlap each other. If one has parts, as the quadriceps does,
 ## What's proved
 The proofs are about calls that return. They don't rule out a panic, after which the screen goes back to how it was before that key.
 
-**The list.** After any keys, its files are those worked out from the current selection and level, and its text is made from those files. For any catalog, and even if the search is cut short:
+**The list.** After any keys, its files are those worked out from the current selection, level and `use` lines, and its text is made from those files. For any catalog, and even if the search is cut short:
 - No structure is in two of the chosen files.
 - No chosen file has anything that's excluded, and each has something that's included.
 - The missing structures are exactly those that are included and in no chosen file, each once.
@@ -114,16 +129,23 @@ Which words match a search, which branches a structure is under, which panel get
 
 Reading and writing the file's text, noticing that someone else has changed it, when w overwrites, and that a failed or interrupted save leaves a whole file are only tested. So are the unknown names' order, spelling and lines in the list, and that a reopened shot prints the same list. Two pickers take turns to save, but another program's change in the instant before the file is replaced can be lost.
 
+**Files that you ask for.** For any catalog, after any keys, and even if the search is cut short:
+- Each one that the catalog has is among the chosen files, unless it has something excluded, has nothing included, or shares a structure with a chosen file that you asked for earlier.
+- Each is either chosen or found to be unused, and never both. The reason that's found for an unused one is true.
+- Opening keeps each file that was read from a `use` line, once, and adds none. No key changes them, and a save hands them all over.
+
+Reading and writing those lines, that "earlier" follows their order in the shot, the text under "Asked for, but not used", and that the other files are the best that fit are only tested. So is that a shot with no `use` line prints and saves as it used to.
+
 **The catalog.** In one that's accepted, no two structures or files have the same name, no structure's name is another's with `(left)` or `(right)` after it, and each model has at least one structure, all of them known and none twice. A structure is on the side that its name ends in, and on neither if it ends in neither. That it says what the CSV files say, that a good one is accepted, and which spellings count as the same name are only tested. Nothing notices one structure that's listed under two different names.
 
 ## What's tested
-- src/keys.tests presses generated keys on generated catalogs, in the program and in a plain twin that keeps its own marks, level, history and position. After each key it compares all four panels. It does the same on generated shots, whose file others change or delete meanwhile, and there it also compares the file, and reopens it after each w that saves. Page Up, Page Down and clicks have only a few cases, in src/view.tests, and the mouse wheel has none.
-- src/judge.tests checks every line of a list, and that it's the best, by trying every set of files. That's on catalogs of up to 8 structures and 7 files. The search by itself is also tried on tangles of 18 files.
+- src/keys.tests presses generated keys on generated catalogs, in the program and in a plain twin that keeps its own marks, level, history and position. After each key it compares all four panels. It does the same on generated shots, with and without `use` lines, whose file others change or delete meanwhile, and there it also compares the file, and reopens it after each w that saves. Page Up, Page Down and clicks have only a few cases, in src/view.tests, and the mouse wheel has none.
+- src/judge.tests checks every line of a list, and that it's the best, by trying every set of files around those that you asked for. That's on catalogs of up to 8 structures and 7 files. The search by itself is also tried on tangles of 18 files.
 - src/planner.tests checks that a list whose search was cut short is no worse than one with no search, and that no model would improve it by replacing its structures' own files.
 - src/search.tests tries apostrophes at each place in a word, in names, synonyms and branches.
 - src/view.tests checks that a search of up to 20 characters is seen whole on 40 to 80 columns, after each letter and after Enter.
 - src/main.tests checks the exit codes, that the terminal is put back, and the line that's given for text that isn't UTF-8.
 - src/shots.tests runs the whole program on a simulated disk. Before each file operation of a save, it tries a kill, SIGTERM, a power cut, a failing disk and a second picker's save.
-- test/large.py runs the built program on 9,600 structures and over 30,000 files, and checks the rules on what it prints. It also saves and reopens a shot that has all of them, and 50,000 unknown names. Nothing checks how near those lists are to the best.
+- test/large.py runs the built program on 9,600 structures and over 30,000 files, and checks the rules on what it prints. It also saves and reopens a shot that has all of them, and 50,000 unknown names. It does that with no `use` lines, with some, and with one for every file and for 50,000 that the catalog lacks. Nothing checks how near those lists are to the best.
 
 Indexes and arithmetic that the compiler can't prove safe are checked at run time.
