@@ -143,7 +143,15 @@ pub fn Catalog.find_models(self, files: [Text]) -> List<Size> {
 }
 
 // Returns the levels of detail that the studio uses, finest first.
-pub fn Catalog.lods(self) -> List<Lod> { Set.of(@models.map(model => model.lod)).keys().sorted() }
+pub fn Catalog.lods(self) -> List<Lod> {
+  claim if result.first() is some(finest) {
+    every model in @models { finest <= model.lod } and any model in @models { model.lod == finest }
+  } else {
+    @models.is_empty()
+  }
+
+  Set.of(@models.map(model => model.lod)).keys().sorted()
+}
 
 fn Catalog.add_structures(edit self, row: Row) {
   claim @models == old @models and @structures.size >= old @structures.size
