@@ -97,46 +97,57 @@ To list a structure that's on one side only, set `paired` to `no`, and end its n
 Structures mustn't overlap each other. If one has parts, as the quadriceps does, make it a branch, and list its parts in its combined model. The picker takes the catalog's word for what's in a file, and doesn't open it.
 
 ## What's proved
-The proofs are about calls that return. They don't rule out a panic, after which the screen goes back to how it was before that key.
+These rules hold for any catalog. Four gaps apply to all of them:
+- **The steps around the proved code are only tested.** Those are reading and writing the files' text, passing on what was read, drawing the screen, and turning the chosen files and the reasons into the lines that you read.
+- **Which spellings count as the same name is only tested.**
+- **That w, u, d, p and typing a search do anything at all is only tested.** The rules say what happens when they do.
+- **A panic isn't ruled out.** After one, the screen goes back to how it was before that key.
 
-**The list.** After any keys, its files are those worked out from the current selection, level and `use` lines, and its text is made from those files. For any catalog, and even if the search is cut short:
+**The list.** After any keys, its files are worked out from your current marks, level and `use` lines. Even if there were too many combinations to try:
 - No structure is in two of the chosen files.
 - No chosen file has anything that's excluded, and each has something that's included.
 - The missing structures are exactly those that are included and in no chosen file, each once.
 - Every model of a missing structure has something excluded, or overlaps a chosen file.
 - The total is the sum of the chosen files' polygons.
-- The reason that's found for a missing structure is true.
+- The reason that's worked out for a missing structure is true.
 
-The text that's printed is that of the list that you ended with, or with `--print` the one that was opened, at most once, and never after an interruption. That the text describes the files correctly, that the preview draws it, and that no other list is better are only tested.
+It prints the list that you ended with, or with `--print` the one that it opened. It prints at most once, and never after an interruption. That no other list is better is only tested.
 
 **Marking.**
-- In a tree, i, x and c mark exactly the structures that are under both the region and the system, on the chosen side and found by the search, except that i leaves exclusions in place. No key there but c lifts an exclusion, apart from undoing it.
+- In a tree, i, x and c mark exactly the structures that are on show: those under both the region and the system, on the chosen side and found by the search. But i leaves exclusions in place, and only c or an undo lifts one there.
 - Among the structures, a key marks at most one, which is on show, and changes no other.
 - So with one side chosen, i, x and c never change the mark of a structure that's on the other.
-- Only i, x, c and u change the selection. Each change is one step to undo, and u restores the selection exactly.
+- Only i, x, c and u change your marks. Each change by i, x or c adds one step to undo, and u restores the last step's marks exactly.
 - It starts with nothing to undo, and with only the shot's marks, at the shot's level or else the catalog's finest. Only d changes the level, and that's not a step to undo.
 - A new search moves both trees to their roots.
 - q alone never quits with an unsaved shot or, without SHOT, with anything marked. p asks for the list, unless it can't save.
 
-Which words match a search, which branches a structure is under, which panel gets a key, which branch or row has the cursor, and which level comes next are only tested. So is that u, d, p and typing a search reach the code that's proved for them.
+Which words match a search, which branches a structure is under, which panel gets a key, where the cursor is, and which level comes next are only tested. So is that your steps to undo survive other keys, such as the arrows.
 
-**Saved shots.** These are about the names and the level that are read from a file, or handed over to be written. For any catalog:
-- A structure opens as excluded if any line excludes it, and otherwise as included if any line includes it. So nothing that's excluded by name is in a chosen file, and the rules on the list apply to the rest.
+**Saved shots.**
+- A structure opens as excluded if any line excludes it, and otherwise as included if any line includes it. So nothing that's excluded by name is in a chosen file.
 - Each name that the catalog lacks is kept, as an exclusion if any line excludes it, and no key changes those names.
-- What a save hands over gives exactly your marks and level again with the same catalog, and ends with all the unknown names.
+- What a save sets out to write gives exactly your marks and level again with the same catalog, and has all the names that the catalog lacks.
 - A save leaves your marks and your steps to undo alone, and the shot counts as saved only if writing it succeeded.
 - Only w and p save, and `--print` writes no file. p saves only an unsaved shot, never asks for an overwrite, and never quits with the shot unsaved.
 
-Reading and writing the file's text, noticing that someone else has changed it, when w overwrites, and that a failed or interrupted save leaves a whole file are only tested. So are the unknown names' order, spelling and lines in the list, and that a reopened shot prints the same list. Two pickers take turns to save, but another program's change in the instant before the file is replaced can be lost.
+"Unsaved" means that you've changed your marks or level since you last opened or saved the shot. If you haven't, p and q quit without a warning, even if the file has been edited or deleted meanwhile.
 
-**Files that you ask for.** For any catalog, after any keys, and even if the search is cut short:
+Noticing at a save that someone else has changed the file, when w overwrites, and that a failed or interrupted save leaves a whole file are only tested. So are the order and spelling of the names that the catalog lacks, and that a reopened shot prints the same list. Two pickers take turns to save, but another program's change in the instant before the file is replaced can be lost.
+
+**Files that you ask for.**
 - Each one that the catalog has is among the chosen files, unless it has something excluded, has nothing included, or shares a structure with a chosen file that you asked for earlier.
-- Each is either chosen or found to be unused, and never both. The reason that's found for an unused one is true.
-- Opening keeps each file that was read from a `use` line, once, and adds none. No key changes them, and a save hands them all over.
+- The check for unused files picks out exactly those that aren't on the list that it's given, each with a true reason. That it's given your list is only tested, and so it's only tested that a file is printed either on the list or under "Asked for, but not used", and never both.
+- Opening keeps each file that you ask for, once, and adds none. No key changes them, and a save sets out to write them all.
 
-Reading and writing those lines, that "earlier" follows their order in the shot, the text under "Asked for, but not used", and that the other files are the best that fit are only tested. So is that a shot with no `use` line prints and saves as it used to.
+That "earlier" follows the order of the shot's lines, and that the other files are the best that fit, are only tested. So is that a shot with no `use` line prints and saves as it did before there were such lines.
 
-**The catalog.** In one that's accepted, no two structures or files have the same name, no structure's name is another's with `(left)` or `(right)` after it, and each model has at least one structure, all of them known and none twice. A structure is on the side that its name ends in, and on neither if it ends in neither. That it says what the CSV files say, that a good one is accepted, and which spellings count as the same name are only tested. Nothing notices one structure that's listed under two different names.
+**The catalog.** In one that's accepted:
+- No two structures or files have the same name, and no structure's name is another's with `(left)` or `(right)` after it.
+- Each model has at least one structure, all of them known and none twice.
+- A structure is on the side that its name ends in, and on neither if it ends in neither.
+
+That a good catalog is accepted is only tested. Nothing notices one structure that's listed under two different names.
 
 ## What's tested
 - src/keys.tests presses generated keys on generated catalogs, in the program and in a plain twin that keeps its own marks, level, history and position. After each key it compares all four panels. It does the same on generated shots, with and without `use` lines, whose file others change or delete meanwhile, and there it also compares the file, and reopens it after each w that saves. Page Up, Page Down and clicks have only a few cases, in src/view.tests, and the mouse wheel has none.
