@@ -6,7 +6,7 @@ import server/scenarios { CommandResult, HostProcess, read_file, run_command, wr
 import ./main as picker
 import ./samples
 
-fn in_studio(scene: fn()) {
+pub fn in_studio(scene: fn()) {
   scenarios.run(picker.main, autostart: false, () => {
     write_file("studio/structures.csv", samples.structures_csv)
     write_file("studio/models.csv", samples.models_csv)
@@ -17,18 +17,18 @@ fn in_studio(scene: fn()) {
 // Returns a file's text, from its lines with " | " between them.
 fn text_of(lines: Str) -> Text { lines.replace(" | ", "\n") + "\n" }
 
-fn write_shot(lines: Str) { write_file("knee.shot", text_of(lines)) }
+pub fn write_shot(lines: Str) { write_file("knee.shot", text_of(lines)) }
 
-fn expect_shot(lines: Str) { expect read_file("knee.shot") == text_of(lines) }
+pub fn expect_shot(lines: Str) { expect read_file("knee.shot") == text_of(lines) }
 
-fn start(arguments: Str = "studio knee.shot") -> HostProcess {
+pub fn start(arguments: Str = "studio knee.shot") -> HostProcess {
   process = scenarios.start_command(arguments, has_piped_output: true, has_terminal: true)
   scenarios.wait(1s)
   process
 }
 
 // Returns the text on the screen after these keys.
-fn press(process: HostProcess, keys: Str) -> Text {
+pub fn press(process: HostProcess, keys: Str) -> Text {
   process.type_text(keys)
   scenarios.wait(1s)
   var pane = tui.Pane.new(80, 24, 0)
@@ -37,7 +37,7 @@ fn press(process: HostProcess, keys: Str) -> Text {
 }
 
 // Presses keys that should end the program, and returns what it printed.
-fn finish(process: HostProcess, keys: Str, exit_code: Int = 0) -> Text {
+pub fn finish(process: HostProcess, keys: Str, exit_code: Int = 0) -> Text {
   process.type_text(keys)
   expect process.wait_for_exit(1s) == exit_code
   process.stdout()
