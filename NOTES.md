@@ -20,6 +20,7 @@
 13. Every file that my shot asks for is either on my list or listed as not used, and never both.
 14. A save never drops a `use` line, apart from repeats.
 15. A shot with no `use` line prints and saves exactly as it did before there were such lines.
+16. My keys do the same thing however fast I type them, apart from those that a terminal can't tell from others, which README.md lists.
 
 ## Other rules
 - Including a branch leaves its exclusions in place. She lifts one by clearing it, or by including that one structure.

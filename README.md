@@ -24,6 +24,10 @@ The two trees are on the left. The panel at the top right has the structures tha
 | p | Saves the shot if it's unsaved, prints the list and quits |
 | q | Quits without saving or printing |
 
+Keys do the same however fast you type them, except where a terminal sends the same thing for two inputs:
+- Arrows and some other keys are sent as Esc and `[`, or Esc and a capital `O`. A terminal's own replies begin with Esc and `]`, `_` or a capital `P`. So pause between Esc and any of those five, until the screen has caught up, or they and the next few keys may be lost.
+- Alt and a letter are sent as Esc and that letter, and count as those two keys.
+
 `[+]` is included, `[x]` is excluded and `[~]` is a mix. Including a branch leaves its exclusions in place. To lift one, clear it, or include that one structure.
 
 For a left knee's ligaments and veins without its nerves, type `/left knee lig` Tab `i`, then `/left knee vein` Tab `i`, then `/nervous` Tab `x`, and then `d` and `p`:
@@ -153,6 +157,7 @@ That a good catalog is accepted is only tested. Nothing notices one structure th
 - src/keys.tests presses generated keys on generated catalogs, in the program and in a plain twin that keeps its own marks, level, history and position. After each key it compares all four panels. It does the same on generated shots, with and without `use` lines, whose file others change or delete meanwhile, and there it also compares the file, and reopens it after each w that saves. Page Up, Page Down and clicks have only a few cases, in src/view.tests, and the mouse wheel has none.
 - src/judge.tests checks every line of a list, and that it's the best, by trying every set of files around those that you asked for. That's on catalogs of up to 8 structures and 7 files. The search by itself is also tried on tangles of 18 files.
 - src/planner.tests checks that a list whose search was cut short is no worse than one with no search, and that no model would improve it by replacing its structures' own files.
+- src/typing.tests sends the whole program the same keys one at a time, in bursts and all at once, and compares the screen, the list and the shot's file. That speed makes no difference isn't proved.
 - src/search.tests tries apostrophes at each place in a word, in names, synonyms and branches.
 - src/view.tests checks that a search of up to 20 characters is seen whole on 40 to 80 columns, after each letter and after Enter.
 - src/main.tests checks the exit codes, that the terminal is put back, and the line that's given for text that isn't UTF-8.

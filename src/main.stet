@@ -52,9 +52,11 @@ fn run_on_screen(take app: App) -> (ui.Ending, App) {
     any ui.run<App>(state) returned ending { ending == result.0 and identical(state, result.1) }
   }
 
+  // Otherwise Esc and a key that arrives with it would be read as one key, with Alt.
+  screen_options = ui.Options { uses_alt: false }
   (ending, received) = terminal.take_over_output(() => {
     terminal.full_screen(time_to_stop, screen => with ScreenIo = screen.io() {
-      ui.run(edit app, (edit draft, edit provider) => with ui.View = edit provider {
+      ui.run(edit app, screen_options, (edit draft, edit provider) => with ui.View = edit provider {
         view.show(edit draft)
       })
     })

@@ -34,7 +34,7 @@ fn Desk.with_catalog(take studio: Catalog, size: (Int, Int) = (80, 24)) -> Desk 
 
 // Returns the text on the screen after these keys.
 fn Desk.press(edit self, keys: Str) -> Text {
-  @session.send_keys(keys)
+  @session.send_keys(keys, uses_alt: false)
   @session.render((edit provider) => with ui.View = edit provider { show(edit @app) }).text()
 }
 
