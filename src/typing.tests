@@ -92,3 +92,11 @@ test "her keys do the same one at a time, all at once, or in bursts" with scenar
     }
   })
 }
+
+// Until the picker has taken over the terminal, that turns each Enter into a line feed.
+test "wherever she is, Enter does the same if it's typed before the screen appears" with scenarios {
+  in_studio(() => {
+    place = each("/left femur", "", "\t", "\t\t", "\t\t\t", "iq")
+    expect outcome(["{place}\nip"]) == outcome([place, "\r", "i", "p"])
+  })
+}
