@@ -35,6 +35,7 @@
 - A word with an apostrophe, straight or curly, is found by the beginning of each of its parts, and of its spelling without the apostrophe: "oie" and "doie" both find "Patte d'oie". In the catalog, "Gerdy's" and "Gerdys" are two names.
 - A name that's too wide for its row is cut before its last word, so that its side can be seen.
 - On 40 columns or more, a search of up to 20 plain letters and spaces is seen whole, while it's typed and after Enter. Until it's cleared, the counts, the level and the side give way to it in that order if they have to, and the hint about Esc is shown only if it fits.
+- Ctrl-J counts as Enter, since that's how an Enter arrives if it's typed before the screen appears.
 - Typing a search moves both trees to their roots, so that it covers the whole catalog.
 - The cursor among the structures goes back to the first whenever the region, the system, the side or the search changes.
 - Branches and structures are in the catalog's order, and the printed files are in order of name.

@@ -24,9 +24,10 @@ The two trees are on the left. The panel at the top right has the structures tha
 | p | Saves the shot if it's unsaved, prints the list and quits |
 | q | Quits without saving or printing |
 
-Keys do the same however fast you type them, except where a terminal sends the same thing for two inputs:
+Keys do the same however fast you type them, within these limits of a terminal:
 - Arrows and some other keys are sent as Esc and `[`, or Esc and a capital `O`. A terminal's own replies begin with Esc and `]`, `_` or a capital `P`. So pause between Esc and any of those five, until the screen has caught up, or they and the next few keys may be lost.
 - Alt and a letter are sent as Esc and that letter, and count as those two keys.
+- Until the screen first appears, the terminal handles Backspace itself, and erases the key before it.
 
 `[+]` is included, `[x]` is excluded and `[~]` is a mix. Including a branch leaves its exclusions in place. To lift one, clear it, or include that one structure.
 

@@ -188,7 +188,7 @@ fn search_input(edit app: App) {
   is_canceled = ui.is_pressed(:escape)
   if is_canceled { typed.clear() }
   if typed != app.browser.search_text { app.browser.search_for(typed) }
-  if is_done or ui.is_pressed(:down) { ui.focus("structures") }
+  if is_done or is_enter_pressed() or ui.is_pressed(:down) { ui.focus("structures") }
 
   // The focus only arrives after the input is first drawn, so wait for it to come and go.
   has_focus = ui.has_focus("search")
@@ -214,6 +214,11 @@ fn explain(failure: SaveFailure) -> Text {
   }
 
   "The shot can't be saved: {reason}."
+}
+
+// An Enter that she typed before the screen appeared arrives as Ctrl-J.
+fn is_enter_pressed() -> Bool {
+  ui.is_pressed(:enter) or ui.is_pressed(:char('j'), mods: :ctrl)
 }
 
 // Returns the mark whose key was pressed.
@@ -280,7 +285,7 @@ fn tree_panel(edit app: App, axis: Axis) {
     }))
 
     outline.move_to(lines[moved_to])
-    if ui.is_pressed(:right) or ui.is_pressed(:enter) { outline.descend(hierarchy) }
+    if ui.is_pressed(:right) or is_enter_pressed() { outline.descend(hierarchy) }
     if ui.is_pressed(:left) { outline.ascend(hierarchy) }
     if pressed_mark() is some(mark) { app.mark_branch(mark) }
   })
