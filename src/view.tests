@@ -561,3 +561,10 @@ test "the offer to overwrite is whole in a narrow pane, and a click doesn't with
   expect judge.squeezed(screen).contains("its file has changed. Press w to overwrite it.")
   expect desk.press("w").contains("Saved the shot")
 }
+
+test "the advice to reopen a shot is whole in a small pane" {
+  var desk = Desk.with_shot("include Popliteal vein (left)", (each(40..=50), 12))
+  Fs.files["knee.shot"] = copy "lod 2".bytes
+  expect judge.squeezed(desk.press("p"))
+    .contains("The shot's file has changed. Quit and reopen it.")
+}
