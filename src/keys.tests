@@ -91,6 +91,29 @@ test "on these evenly drawn shots, the screen and the file are the twin's" {
   play_shot(drawn, earlier, choices[..8], choices[8..])
 }
 
+test "p does as the twin does after any four of her keys and others' changes to the file" {
+  set_time_limit(120s)
+  var rng = random.new(0)
+  (known, studio) = Drawn.evenly(edit rng).catalogs()
+  var model = Twin.new(known)
+  model.open(each<Text?>(none, ""), none, [], [])
+  put_on_disk(model)
+  var picker = Picker.new(App.open(studio, shot_file.open("a.shot")))
+
+  // The file is deleted, emptied, or given another level.
+  texts: List<Text?> = [none, "", "lod 9\n"]
+  for _ in 0..4 {
+    step = each(0..6)
+    if step < 3 {
+      replace_on_disk(texts[step], edit model)
+    } else {
+      press_in_both(:char(['i', 'w', 'p'][step - 3]), edit picker, edit model)
+    }
+  }
+
+  press_in_both(:char('p'), edit picker, edit model)
+}
+
 // Opens a shot whose names are drawn from this catalog and an earlier one.
 fn play_shot(drawn: Drawn, earlier: Drawn, line_choices: [u8], choices: [u8]) {
   (known, studio) = drawn.catalogs()
@@ -103,9 +126,7 @@ fn play_shot(drawn: Drawn, earlier: Drawn, line_choices: [u8], choices: [u8]) {
   for choice in choices {
     step = choice % (keys.size + 12)
     if step < 3 {
-      edit saved = model.saved else panic("it was opened")
-      saved.on_disk = if step == 0 { none } else { "lod {step}\n" }  // Someone else does this.
-      put_on_disk(model)
+      replace_on_disk(if step == 0 { none } else { "lod {step}\n" }, edit model)
       continue
     }
 
@@ -154,6 +175,13 @@ fn open_drawn_shot(edit model: Twin, parts: [Part], choices: [u8]) {
   model.open(text, lod, lines, files)
 }
 
+// Someone else does this.
+fn replace_on_disk(take text: Text?, edit model: Twin) {
+  edit saved = model.saved else panic("it was opened")
+  saved.on_disk = text
+  put_on_disk(model)
+}
+
 fn put_on_disk(model: Twin) {
   if model.saved?.on_disk is some(text) { io.save("a.shot", text) } else { io.remove("a.shot") }
 }
@@ -174,6 +202,7 @@ fn press_in_both(key: Key, edit picker: Picker, edit model: Twin) {
     expect ended.session.has_quit() and ended.app.wants_print == (ending is :printed)
     expect ended.app.shot.report == picker.app.shot.report
     expect_on_disk(next)
+    expect_no_stale_list(ended.app)
     return put_on_disk(model)
   }
 
@@ -183,6 +212,12 @@ fn press_in_both(key: Key, edit picker: Picker, edit model: Twin) {
   expect_agreement(frame, picker.app, model)
   expect_on_disk(model)
   expect_harmless_advice(picker.app.notice, model)
+}
+
+// A list that's printed is the one that the shot's file would give now.
+fn expect_no_stale_list(app: App) {
+  if not app.wants_print or app.file is none { return }
+  expect App.open(app.shot.studio.value, shot_file.open("a.shot")).shot.text() == app.shot.text()
 }
 
 // Doing as a notice says never loses anything that she included.
@@ -214,6 +249,10 @@ fn expect_agreement(frame: tui.Frame, app: App, model: Twin) {
   flag = if model.is_unsaved() { " unsaved" } else { "" }
   expect squeezed(screen.lines()[0]).ends_with("{side} LOD {model.lod} {counts}{flag}")
   expect screen.contains("Press w to overwrite") == model.is_warned
+  for news in ["changed", "appeared"] {
+    expect screen.contains("The shot's file has {news}. Quit and reopen it.")
+      == (model.news == news)
+  }
 
   chosen = judge.files_named(app.shot.report, model.known.files)
   missing = request.missing_from(chosen)

@@ -46,6 +46,8 @@ pub data Twin {
   asked: List<Text> = [],
   // Whether the last key was refused a save.
   is_warned: Bool = false,
+  // If the last key told her to reopen the shot, this is "changed" or "appeared".
+  news: Text? = none,
   is_asking: Bool = false,
   ending: Ending? = none,
 }
@@ -108,12 +110,23 @@ fn Twin.save(edit self, overwrites: Bool) {
 }
 
 fn Twin.print(edit self) {
-  if @is_unsaved() { @save(overwrites: false) }
+  if @is_unsaved() {
+    @save(overwrites: false)
+  } else if @saved is some(saved) and saved.on_disk != saved.text {
+    if saved.on_disk is not none {
+      @news = if saved.text is none { "appeared" } else { "changed" }
+      return
+    }
+
+    @save(overwrites: false)
+  }
+
   if @is_warned { @is_asking = false } else { @ending = :printed }
 }
 
 pub fn Twin.press(edit self, key: Key) {
   was_warned = replace(edit @is_warned, false)
+  @news = none
   before = (@regions.current, @systems.current, @side, @search)
   if @is_asking {
     @answer(key)
