@@ -21,6 +21,7 @@
 14. A save never drops a `use` line, apart from repeats.
 15. A shot with no `use` line prints and saves exactly as it did before there were such lines.
 16. My keys do the same thing however fast I type them, apart from those that a terminal can't tell from others, which README.md lists.
+17. p never prints if my shot's file had changed before I pressed it, since I last opened or saved it.
 
 ## Other rules
 - Including a branch leaves its exclusions in place. She lifts one by clearing it, or by including that one structure.
@@ -44,7 +45,9 @@
 - In a shot's file, `lod`, `use`, `include` and `exclude` are in lower case, and a level is only digits. A tab or any other kind of space may stand around those words and around a name or a file's name, but a tab inside either is a control character.
 - If the catalog has no Plantaris, `exclude Plantaris` and `include Plantaris (left)` are two unknown names, so both are kept and listed. The exclusion wins once the catalog has that structure.
 - A shot with no file yet isn't unsaved until its marks or level change, so until then only w makes the file. A save never makes a folder.
-- After a save is refused because the file has appeared or changed, w overwrites whatever the file has by then, even a mark or a `use` line that was written there meanwhile. Any other key withdraws that offer, though p is refused in the same way and so makes it again. A click isn't a key.
+- After a save is refused because the file has appeared or changed, w overwrites whatever the file has by then, even a mark or a `use` line that was written there meanwhile. Any other key withdraws that offer, though with the shot unsaved, p is refused in the same way and so makes it again. A click isn't a key.
+- A shot's file has changed only if its bytes differ, even in a way that marks nothing else, or if a pipe has taken its place.
+- A shot that was opened from a pipe isn't saved again by p if that pipe has gone. A device, such as a terminal, counts as a pipe.
 - If p can't save at the question about quitting, the question closes.
 - A save waits up to 5 seconds for another picker that's saving the same shot, and then fails.
 - "unsaved" is at the end of the top line, and is left out only if the search as typed wouldn't fit beside it. With no search, the counts, the level and the side give way to it if they have to.

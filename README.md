@@ -21,7 +21,7 @@ The two trees are on the left. The panel at the top right has the structures tha
 | d | Goes to the next level of detail |
 | u | Undoes the last change to the selection |
 | w | Saves the shot, if you named a file for it |
-| p | Saves the shot if it's unsaved, prints the list and quits |
+| p | Saves the shot if it's unsaved or its file was deleted, prints the list and quits |
 | q | Quits without saving or printing |
 
 Keys do the same however fast you type them, within these limits of a terminal:
@@ -59,6 +59,15 @@ For a left knee's ligaments and veins without its nerves, type `/left knee lig` 
 - A name that the catalog doesn't have stays in the shot, and applies again if the catalog regains it. Meanwhile the list has it under "Missing", or under "Excluded, but not in the catalog". To drop one, edit the file.
 
 The top line says "unsaved" while your marks or level differ from those last opened or saved. If a save fails, the picker stays open and says why. It also fails if the file has appeared or changed since you opened or saved it, and then w, as the very next key, overwrites it. A save writes a hidden file beside the shot and renames it, so you need to be able to write in that folder, and a crash may leave a hidden file there.
+
+With nothing unsaved, p looks at the file before it prints:
+
+| Since you opened or saved it, the file | What p does |
+|-|-|
+| has changed or appeared | Prints and writes nothing, and tells you to quit and reopen it |
+| has been deleted | Saves it again, and then prints |
+| can't be read, or can't be saved again | Stays open, and says why |
+| is unchanged, is a pipe, or has never existed | Just prints |
 
 `--print` writes no file, and exits with 2 if SHOT isn't given or doesn't exist.
 
@@ -125,7 +134,7 @@ It prints the list that you ended with, or with `--print` the one that it opened
 - Only i, x, c and u change your marks. Each change by i, x or c adds one step to undo, and u restores the last step's marks exactly.
 - It starts with nothing to undo, and with only the shot's marks, at the shot's level or else the catalog's finest. Only d changes the level, and that's not a step to undo.
 - A new search moves both trees to their roots.
-- q alone never quits with an unsaved shot or, without SHOT, with anything marked. p asks for the list, unless it can't save.
+- q alone never quits with an unsaved shot or, without SHOT, with anything marked. p asks for the list, unless the shot's file stops it, and one that it finds unchanged never does.
 
 Which words match a search, which branches a structure is under, which panel gets a key, where the cursor is, and which level comes next are only tested. So is that your steps to undo survive other keys, such as the arrows.
 
@@ -134,11 +143,13 @@ Which words match a search, which branches a structure is under, which panel get
 - Each name that the catalog lacks is kept, as an exclusion if any line excludes it, and no key changes those names.
 - What a save sets out to write gives exactly your marks and level again with the same catalog, and has all the names that the catalog lacks.
 - A save leaves your marks and your steps to undo alone, and the shot counts as saved only if writing it succeeded.
-- Only w and p save, and `--print` writes no file. p saves only an unsaved shot, never asks for an overwrite, and never quits with the shot unsaved.
+- Only w and p save, and `--print` writes no file. p saves only a shot that's unsaved or that it found deleted, never asks for an overwrite, and never quits with the shot unsaved.
+- With SHOT, p asks for the list only once it has saved the file or found it unchanged. Unless you opened a pipe, "unchanged" means that it has just read the same bytes as before, or that there was no file and still is none.
+- With nothing unsaved, p never offers an overwrite.
 
-"Unsaved" means that you've changed your marks or level since you last opened or saved the shot. If you haven't, p and q quit without a warning, even if the file has been edited or deleted meanwhile.
+"Unsaved" means that you've changed your marks or level since you last opened or saved the shot. If you haven't, q quits without a warning, even if the file has been edited or deleted meanwhile.
 
-Noticing at a save that someone else has changed the file, when w overwrites, and that a failed or interrupted save leaves a whole file are only tested. So are the order and spelling of the names that the catalog lacks, and that a reopened shot prints the same list. Two pickers take turns to save, but another program's change in the instant before the file is replaced can be lost.
+Noticing at a save that someone else has changed the file, that p never takes an untouched file for a changed one, what it does with a pipe, when w overwrites, and that a failed or interrupted save leaves a whole file are only tested. So are the order and spelling of the names that the catalog lacks, and that a reopened shot prints the same list. Two pickers take turns to save, but another program's change in the instant before the file is replaced can be lost.
 
 **Files that you ask for.**
 - Each one that the catalog has is among the chosen files, unless it has something excluded, has nothing included, or shares a structure with a chosen file that you asked for earlier.
@@ -155,7 +166,7 @@ That "earlier" follows the order of the shot's lines, and that the other files a
 That a good catalog is accepted is only tested. Nothing notices one structure that's listed under two different names.
 
 ## What's tested
-- src/keys.tests presses generated keys on generated catalogs, in the program and in a plain twin that keeps its own marks, level, history and position. After each key it compares all four panels. It does the same on generated shots, with and without `use` lines, whose file others change or delete meanwhile, and there it also compares the file, and reopens it after each w that saves. Page Up, Page Down and clicks have only a few cases, in src/view.tests, and the mouse wheel has none.
+- src/keys.tests presses generated keys on generated catalogs, in the program and in a plain twin that keeps its own marks, level, history and position. After each key it compares all four panels. It does the same on generated shots, with and without `use` lines, whose file others change or delete meanwhile, and there it also compares the file, and reopens it after each w that saves and each p that prints. Page Up, Page Down and clicks have only a few cases, in src/view.tests, and the mouse wheel has none.
 - src/judge.tests checks every line of a list, and that it's the best, by trying every set of files around those that you asked for. That's on catalogs of up to 8 structures and 7 files. The search by itself is also tried on tangles of 18 files.
 - src/planner.tests checks that a list whose search was cut short is no worse than one with no search, and that no model would improve it by replacing its structures' own files.
 - src/typing.tests sends the whole program the same keys one at a time, in bursts and all at once, and compares the screen, the list and the shot's file. That speed makes no difference isn't proved.
@@ -163,6 +174,7 @@ That a good catalog is accepted is only tested. Nothing notices one structure th
 - src/view.tests checks that a search of up to 20 characters is seen whole on 40 to 80 columns, after each letter and after Enter.
 - src/main.tests checks the exit codes, that the terminal is put back, and the line that's given for text that isn't UTF-8.
 - src/shots.tests runs the whole program on a simulated disk. Before each file operation of a save, it tries a kill, SIGTERM, a power cut, a failing disk and a second picker's save.
+- test/pipes.py presses p in the built program on shots that are pipes.
 - test/large.py runs the built program on 9,600 structures and over 30,000 files, and checks the rules on what it prints. It also saves and reopens a shot that has all of them, and 50,000 unknown names. It does that with no `use` lines, with some, and with one for every file and for 50,000 that the catalog lacks. Nothing checks how near those lists are to the best.
 
 Indexes and arithmetic that the compiler can't prove safe are checked at run time.

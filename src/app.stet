@@ -102,7 +102,11 @@ pub fn Shot.missing_count(self) -> Int {
 // Returns the list as it's printed.
 pub fn Shot.text(self) -> Text { @report.join("\n") + "\n" }
 
-pub type SaveFailure = conflict(Conflict) | disk(io.Error)
+pub type FileFailure =
+  | conflict(Conflict)  // A save was refused, and she's offered an overwrite.
+  | stale(Conflict)     // She has nothing to save, and has to reopen the shot to print it.
+  | unwritable(io.Error)
+  | unreadable(io.Error)
 
 pub type App {
   pub browser: Browser,
@@ -118,8 +122,8 @@ pub type App {
   pub readonly file: ShotFile? = none,
   // The shot as it was last opened or saved.
   pub readonly saved: Frozen<Shot>,
-  // Why the last key couldn't save.
-  pub readonly save_failure: SaveFailure? = none,
+  // Why the last key couldn't save or print.
+  pub readonly file_failure: FileFailure? = none,
   // Whether the key before that one couldn't save because of a conflict.
   pub readonly may_overwrite: Bool = false,
   // Says what the last key did.
@@ -134,7 +138,7 @@ pub type App {
   claim every method { @shot.asked.value == old @shot.asked.value }
 
   // Only a save changes what counts as saved.
-  claim every method except [save] { identical(@saved, old @saved) }
+  claim every method except [save, prepare_to_print] { identical(@saved, old @saved) }
 
   // Only d changes the level of detail.
   claim every method except [next_lod, change_shot] { @shot.lod == old @shot.lod }
@@ -207,8 +211,8 @@ fn opening_notice(unknown_count: Size) -> Text {
 
 // Called before each key. A message lasts for one key, and so does its offer to overwrite.
 pub fn App.start_key(edit self) {
-  @may_overwrite = @save_failure is some(:conflict(_))
-  @save_failure = none
+  @may_overwrite = @file_failure is some(:conflict(_))
+  @file_failure = none
   @notice.clear()
 }
 
@@ -233,9 +237,9 @@ pub fn App.save(edit self, overwrites: Bool) {
   }
 
   file.save(@shot.to_picks(), overwrites) catch e {
-    @save_failure = match e {
+    @file_failure = match e {
       Conflict(conflict) => :conflict(conflict)
-      io.Error(error) => :disk(error)
+      io.Error(error) => :unwritable(error)
     }
 
     return
@@ -243,6 +247,39 @@ pub fn App.save(edit self, overwrites: Bool) {
 
   @saved = @shot
   @notice = if overwrites { "Saved the shot, and overwrote its file." } else { "Saved the shot." }
+}
+
+// Makes sure that the shot's file has this shot, or else notes why not and returns false.
+pub fn App.prepare_to_print(edit self) -> Bool {
+  claim identical(@shot, old @shot) and @history == old @history
+  claim ShotFile.save returned _ or identical(@saved, old @saved)
+
+  // With nothing unsaved, a refusal is never an offer to overwrite.
+  claim result or (old self).is_unsaved() or @file_failure is not some(:conflict(_))
+
+  if @is_unsaved() {
+    @save(overwrites: false)
+    return not @is_unsaved()
+  }
+
+  file = @file else return true
+  status = file.status() catch error {
+    @file_failure = :unreadable(error)
+    return false
+  }
+
+  match status {
+    :unchanged => return true
+    :conflict(conflict) => @file_failure = :stale(conflict)
+    :deleted => {
+      @save(overwrites: false)
+
+      // Someone else may have just made the file again.
+      if @file_failure is some(:conflict(conflict)) { @file_failure = :stale(conflict) }
+    }
+  }
+
+  @file_failure is none
 }
 
 // Marks all the structures that are on show. Including them leaves any exclusions in place.

@@ -358,7 +358,7 @@ test "p says why if it can't read the shot, and prints once it can" with scenari
     write_shot(vein)
     process = start()
     scenarios.main_host().edit_disk((edit disk) => disk.denied.push("knee.shot"))
-    expect_refused(process, "p", "The shot can't be read: permission denied.")
+    expect_refused(process, "p", "The shot can't be read: access is denied.")
     scenarios.main_host().edit_disk((edit disk) => disk.denied.clear())
     expect finish(process, "p") == printed()
     expect_shot(vein)
@@ -611,5 +611,23 @@ test "if two pickers save at once, one succeeds and the other is warned" with sc
     expect press(winner, "").contains("Saved the shot.")
     expect press(loser, "").contains("Press w to overwrite it.")
     expect_shot(if is_first_saved { "lod 1" } else { "lod 2" })
+  })
+}
+
+test "if another picker saves a deleted shot while p does, p never overwrites that" with scenarios {
+  in_studio(() => {
+    write_shot("lod 0")
+    (first, second) = (start(), start())
+    scenarios.remove_file("knee.shot")
+    interrupt(first, "p", () => { _ = press(second, "dw") })
+
+    if first.exit_code() == 0 {
+      expect press(second, "").contains("Saved the shot.")
+    } else {
+      expect_refused(first, "", changed_message)
+      expect_refused(first, "w", "Press w to overwrite it.")
+    }
+
+    expect_shot("lod 1")
   })
 }

@@ -2,11 +2,12 @@
 import unicode
 import extra/term_ui as ui
 import extra/tui { Run, Style }
-import ./app { App, SaveFailure, Shot }
+import ./app { App, FileFailure, Shot }
 import ./browser { Axis }
 import ./outline { Line, Outline }
 import ./report
 import ./selection { Mark }
+import ./shot_file { ShotFile }
 import ./tree { Tree }
 
 const muted = Style { dim: true }
@@ -84,22 +85,32 @@ fn save_key(edit app: App) {
 }
 
 fn print_key(edit app: App) {
-  // p asks for the list, so that it can't just lose the selection, unless it can't save.
+  // p asks for the list, so that it can't just lose the selection, unless the shot's file stops it.
   claim if ui.is_pressed(:char('p')) returned true {
-    app.wants_print or (app.is_unsaved() and app.save_failure is not none and ui.quit never called)
+    app.wants_print
+      or (app.file is not none
+        and not ShotFile.status returned :unchanged
+        and app.file_failure is not none
+        and ui.quit never called)
   }
 
-  // p saves only an unsaved shot, never overwrites, and never quits with the shot unsaved.
-  claim never uses files except [App.save]
+  // Rule 17: it does so only once it has found the file unchanged, or has saved it.
+  claim if app.wants_print and not old app.wants_print {
+    app.file is none or last ShotFile.status returned :unchanged or ShotFile.save returned _
+  }
+
+  // p saves only an unsaved or deleted shot, never overwrites, and never quits with it unsaved.
+  claim never uses files except [App.save, ShotFile.status]
   claim before App.save(current, overwrites) {
-    ui.is_pressed(:char('p')) returned true and current.is_unsaved() and not overwrites
+    ui.is_pressed(:char('p')) returned true
+      and (current.is_unsaved() or last ShotFile.status returned :deleted)
+      and not overwrites
   }
 
   claim if ui.quit called { not app.is_unsaved() }
 
   if not ui.is_pressed(:char('p'), help: "print") { return }
-  if app.is_unsaved() { app.save(overwrites: false) }
-  if app.is_unsaved() {
+  if not app.prepare_to_print() {
     app.is_confirming_quit = false  // The question would keep w from overwriting.
     return
   }
@@ -202,18 +213,19 @@ fn notice_line(app: App) {
   }
 
   // This wraps, so that she isn't offered an overwrite in words that she can't see.
-  if app.save_failure is some(failure) { return ui.text(explain(failure), style: warning) }
+  if app.file_failure is some(failure) { return ui.text(explain(failure), style: warning) }
   if not app.notice.is_empty() { return ui.label(app.notice, style: Style { color: :cyan }) }
   ui.label("Tab goes to the next panel. → opens a branch, and ← goes back.", style: muted)
 }
 
-fn explain(failure: SaveFailure) -> Text {
-  reason = match failure {
-    :conflict(conflict) => "its file has {conflict.name}. Press w to overwrite it"
-    :disk(error) => "{error.reason}"
+fn explain(failure: FileFailure) -> Text {
+  match failure {
+    :conflict(conflict) =>
+      "The shot can't be saved: its file has {conflict.name}. Press w to overwrite it."
+    :stale(conflict) => "The shot's file has {conflict.name}. Quit and reopen it."
+    :unwritable(error) => "The shot can't be saved: {error.reason}."
+    :unreadable(error) => "The shot can't be read: {error.reason}."
   }
-
-  "The shot can't be saved: {reason}."
 }
 
 // An Enter that she typed before the screen appeared arrives as Ctrl-J.
