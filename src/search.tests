@@ -57,3 +57,45 @@ test "wherever a word is, it's found by just the beginnings of its parts and of 
 
   expect found(word, studio).size == studio.structures.size
 }
+
+fn spellings() -> Catalog {
+  rows = [
+    ("Ilio-tibial band", ""),
+    ("Iliotibial bursa", ""),
+    ("Jaw joint", "T.M.J."),
+    ("Gerdys tubercle", ""),
+    ("Hunterʼs canal", ""),
+    ("Rib T12", ""),
+    ("Disc T1-2", ""),
+    ("Facial nerve", "CN Ⅶ"),
+    ("Vagus nerve", "CN Ⅹ"),
+    ("Vertebra L₄", ""),
+    ("Vertebra L₅", ""),
+    ("Ear", "कान"),
+    ("Nose", "नाक"),
+    ("Knee", "घुटना; رُكْبَة"),
+  ]
+
+  samples.from_rows(
+    rows.map(((name, synonyms)) => "{name},no,Body,Parts,{synonyms}").join("\n"),
+    "",
+  )
+}
+
+test "a word is found with or without its hyphens, full stops and apostrophes" {
+  (typed, names) = each(
+    ("iliotibial", "Ilio-tibial band; Iliotibial bursa"),
+    ("ilio-tibial", "Ilio-tibial band; Iliotibial bursa"),
+    ("tibial", "Ilio-tibial band"),
+    ("ilio tibial", "Ilio-tibial band"),
+    ("liotibial", ""),
+    ("tmj", "Jaw joint"),
+    ("t.m.j", "Jaw joint"),
+    ("gerdy's", "Gerdys tubercle"),
+    ("hunters", "Hunterʼs canal"),
+    ("t12", "Rib T12"),
+    ("t1-2", "Disc T1-2"),
+  )
+
+  expect found(typed, spellings()).join("; ") == names
+}
