@@ -18,8 +18,8 @@ with Fs, Disk, FileInfo, FileControl = FakeDisk.new()
 // There's room for every line of a generated catalog's panels. A list has at most 41.
 const screen_size = (220, 90)
 
-// The keys that do most are here more than once. An a, an e or an l only does anything in a search.
-const keys: List<Key> = "iiixxcdsuu/lae qnypw".char_list().map(letter => Key.char(letter))
+// The keys that do most are here more than once. An a, e, l or - only does anything in a search.
+const keys: List<Key> = "iiixxcdsuu/lae- qnypw".char_list().map(letter => Key.char(letter))
   + [:down, :down, :down, :tab, :tab, :tab, :right, :right, :escape, :escape]
   + [:enter, :back_tab, :left, :up, :end, :home, :backspace]
 

@@ -17,7 +17,7 @@ pub data Plain { parts: List<Part>, files: List<File> }
 
 // These share beginnings, so that searches overlap, and two branches have one name.
 const names: List<Text> = ["Lamina", "Arch", "Sinus", "Disc"]
-const synonyms: List<Text> = ["", "axis", "long canal", "ulna", "l'aile"]
+const synonyms: List<Text> = ["", "axis", "long canal", "ulna", "l'aile", "A.L.E.", "e-line"]
 const regions: List<Text> = ["Arm/Joints", "Leg/Joints", "Leg", "Leg/Joints/Knee", "Neck"]
 const systems: List<Text> = ["Skeletal/Long", "Skeletal", "Vessels/Arteries", "Nerves"]
 

@@ -1,3 +1,4 @@
+import unicode
 import ./samples
 
 fn found(typed: Str, studio: Catalog = samples.studio()) -> List<Text> {
@@ -98,4 +99,52 @@ test "a word is found with or without its hyphens, full stops and apostrophes" {
   )
 
   expect found(typed, spellings()).join("; ") == names
+}
+
+// Returns every way to write these characters with nothing, a space or punctuation between them.
+fn punctuated(chars: Str) -> List<Text> {
+  if chars.size == 1 { return [chars] }
+  punctuated(chars[1..])
+    .flat_map(rest => ["", " ", "-", ".", "'", "("].map(gap => "{chars[..1]}{gap}{rest}"))
+}
+
+// These two are written from the rules, for text whose only digits are a 1 and then a 2.
+fn plain_words(text: Str) -> List<Text> {
+  cut_at(text.replace("1-2", "1 2").replace("1.2", "1 2"), "(")
+}
+
+fn bare_spelling(word: Str) -> Text { cut_at(word, "-.'").join("") }
+
+fn cut_at(text: Str, separators: Str) -> List<Text> {
+  unicode
+    .split_where(text, char => char == ' ' or separators.contains("{char}"))
+    .map(part => Text(part))
+}
+
+fn keywords_of(name: Str) -> Keywords {
+  studio = samples.from_rows("{name},no,Z,Z,", "")
+  Keywords.new(studio.structures[0], studio)
+}
+
+test "however a name and a search are punctuated, they match by parts or by bare spellings" {
+  set_time_limit(120s)
+  chars = each("ab12", "a12b")
+  name = each(punctuated(chars))
+  (hyphen, apostrophe) = each(("-", "'"), ("\u{2010}", "’"), ("\u{2011}", "ʼ"))
+  keywords = keywords_of(name.replace("-", hyphen).replace("'", apostrophe))
+  known = cut_at(name, "-.'(")
+    + cut_at(name.replace("'", ""), "-.(")
+    + plain_words(name).map(word => bare_spelling(word))
+
+  for typed in [chars, chars[..3], chars[1..], chars[1..3], chars[2..]].flat_map(
+    some_chars => punctuated(some_chars)
+  ) {
+    is_found = plain_words(typed).all(word => {
+      known.any(other => other.starts_with(bare_spelling(word)))
+        or cut_at(word, "-.'").all(part => known.any(other => other.starts_with(part)))
+    })
+
+    query = Query.new(typed.replace("-", hyphen).replace("'", apostrophe))
+    expect (typed, query.matches(keywords)) == (typed, is_found)
+  }
 }

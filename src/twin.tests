@@ -283,8 +283,15 @@ fn leads_to(branch: Route, route: Route) -> Bool { route.first_items(branch.size
 fn is_found(part: Part, search: Str) -> Bool {
   branches = (part.regions + part.systems).flat_map(route => route)
   text = "{part.name} {part.synonym} {branches.join(" ")}"
-  known = words(text.replace("'", " ")) + words(text.replace("'", ""))
-  words(search).all(typed => known.any(word => word.starts_with(typed)))
+  known = words(repunctuated(text, " ")) + words(repunctuated(text, ""))
+  words(search).all(typed => [" ", ""].any(gap => {
+    words(repunctuated(typed, gap)).all(start => known.any(word => word.starts_with(start)))
+  }))
+}
+
+// Puts `gap` for each hyphen, full stop and apostrophe. Generated names have no digits.
+fn repunctuated(text: Str, gap: Str) -> Text {
+  text.replace("-", gap).replace(".", gap).replace("'", gap)
 }
 
 fn words(text: Str) -> List<Text> {
