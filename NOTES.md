@@ -33,7 +33,10 @@
 - A structure that isn't paired is on one side if its name ends in a space and "(left)" or "(right)", compared as names are. Any other, even "Left ventricle", is on show, and so is marked with its branch, whichever side is chosen. A pair has both sides, whatever its name.
 - A search matches the beginnings of words, in any order, whatever their case and accents. Every word has to match.
 - A search ignores punctuation, so one that has nothing else finds everything.
-- A word with an apostrophe, straight or curly, is found by the beginning of each of its parts, and of its spelling without the apostrophe: "oie" and "doie" both find "Patte d'oie". In the catalog, "Gerdy's" and "Gerdys" are two names.
+- A catalog's word with hyphens, full stops or apostrophes (straight, curly or ʼ) is found by the beginning of each of its parts, and of its spelling without them. Leaving out just its apostrophes works too: "oie", "doie" and "pattedoie" all find "Patte-d'oie". Any dash counts as a hyphen.
+- A typed word with those matches if all its parts do, or if its spelling without them does.
+- A hyphen or a full stop between two digits always separates words, so "t12" and "T1-2" don't find each other.
+- What a search takes as the same doesn't make two names the same in a catalog or a shot. "Gerdy's" and "Gerdys" are two names.
 - A name that's too wide for its row is cut before its last word, so that its side can be seen.
 - On 40 columns or more, a search of up to 20 plain letters and spaces is seen whole, while it's typed and after Enter. Until it's cleared, the counts, the level and the side give way to it in that order if they have to, and the hint about Esc is shown only if it fits.
 - Ctrl-J counts as Enter, since that's how an Enter arrives if it's typed before the screen appears.

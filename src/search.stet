@@ -10,8 +10,12 @@ import ./tree
 // The words that a structure is found by, each with a space before it.
 pub type Keywords { text: Text }
 
-// The words that were typed, each with a space before it.
-pub type Query { words: List<Text> }
+// The words that were typed.
+pub type Query { words: List<Word> }
+
+// "Ilio-tibial" has the parts "ilio" and "tibial", and the bare spelling "iliotibial". Each is kept
+// with a space before it.
+type Word { parts: List<Text>, bare: Text }
 
 // A structure is found by its name, its synonyms and the branches that it's under.
 pub fn Keywords.new(structure: Structure, studio: Catalog) -> Keywords {
@@ -24,26 +28,65 @@ pub fn Keywords.new(structure: Structure, studio: Catalog) -> Keywords {
     if id != tree.root { names.push(studio.systems.branches[id].name) }
   }
 
-  // An apostrophe splits a word, so "d'oie" is found by "oie". This lets "doie" find it too.
-  names += names.filter_map(name => without_apostrophes(name))
-  Keywords { text: spaced_words(names.join(" ")).join("") }
+  // Leaving out just the apostrophes lets "doie" find "Patte-d'oie".
+  written = names.join(" ")
+  closed_up = written.replace("'", "").replace("’", "")
+  var texts: List<Text> = [written, closed_up, closed_up.replace("ʼ", "")]
+  texts.dedup()
+
+  var text = ""
+  for word in words_of(texts.join(" ")) {
+    text.add(word.bare)
+    for part in word.parts[1..] { text.add(part) }  // The first part begins the bare spelling.
+  }
+
+  Keywords { text }
 }
 
-pub fn Query.new(typed: Str) -> Query { Query { words: spaced_words(typed) } }
+pub fn Query.new(typed: Str) -> Query { Query { words: words_of(typed) } }
 
 pub fn Query.matches(self, keywords: Keywords) -> Bool {
-  @words.all(word => keywords.text.contains(word))
+  @words.all(word => {
+    word.parts.all(part => keywords.text.contains(part))
+      or (word.parts.size > 1 and keywords.text.contains(word.bare))
+  })
 }
 
-// Returns the name without its straight and curly apostrophes, or none if it has no apostrophe.
-fn without_apostrophes(name: Str) -> Text? {
-  bare = name.replace("'", "").replace("’", "")
-  if bare == name { none } else { bare }
+fn words_of(text: Str) -> List<Word> {
+  // This gets a space between words, and a hyphen between a word's parts.
+  var marked = "", previous: Char? = none, gap = ""
+  for char in text_search.fold(spelling.key(text)).chars {
+    if not is_in_word(char) {
+      gap.push_char(char)
+      continue
+    }
+
+    if previous is some(before) {
+      if separates(before, gap, char) {
+        marked.push(' ')
+      } else if not gap.is_empty() {
+        marked.push('-')
+      }
+    }
+
+    marked.push_char(char)
+    previous = char
+    gap.clear()
+  }
+
+  marked.words().map(word => Word {
+    parts: word.split('-').map(part => " {part}"),
+    bare: " {word.replace("-", "")}",
+  })
 }
 
-fn spaced_words(text: Str) -> List<Text> {
-  folded = text_search.fold(spelling.key(text))
-  words =
-    unicode.split_where(folded, char => not unicode.is_letter(char) and not unicode.is_digit(char))
-  words.filter(word => not word.is_empty()).map(word => " {word}")
+// Whether two characters, with `gap` between them, are in different words.
+fn separates(before: Char, gap: Str, after: Char) -> Bool {
+  if unicode.is_digit(before) and unicode.is_digit(after) {
+    return gap.chars.any(char => char != '\'')
+  }
+
+  not gap.chars.all(char => char is '\'' | '.' or unicode.category(char) is :dash_punctuation)
 }
+
+fn is_in_word(char: Char) -> Bool { unicode.is_letter(char) or unicode.is_digit(char) }

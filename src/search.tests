@@ -148,3 +148,10 @@ test "however a name and a search are punctuated, they match by parts or by bare
     expect (typed, query.matches(keywords)) == (typed, is_found)
   }
 }
+
+test "punctuation at a word's ends, doubled or by itself changes nothing" {
+  expect found(each("-tibial", "tibial.", "'tibial'", "tibial - band"), spellings())
+    == ["Ilio-tibial band"]
+  expect found(each("t1--2", "t1–2", "t1.-2"), spellings()) == ["Disc T1-2"]
+  expect found(each("-", ".'", "ʼ"), spellings()).size == 14
+}
