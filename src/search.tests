@@ -155,3 +155,8 @@ test "punctuation at a word's ends, doubled or by itself changes nothing" {
   expect found(each("t1--2", "t1–2", "t1.-2"), spellings()) == ["Disc T1-2"]
   expect found(each("-", ".'", "ʼ"), spellings()).size == 14
 }
+
+test "a Roman numeral, or a raised or lowered digit, counts as its plain spelling" {
+  expect found(each("CN Ⅶ", "Ⅶ", "ⅶ", "cn vii"), spellings()) == ["Facial nerve"]
+  expect found(each("l5", "L₅", "L⁵"), spellings()) == ["Vertebra L₅"]
+}
