@@ -160,3 +160,60 @@ test "a Roman numeral, or a raised or lowered digit, counts as its plain spellin
   expect found(each("CN Ⅶ", "Ⅶ", "ⅶ", "cn vii"), spellings()) == ["Facial nerve"]
   expect found(each("l5", "L₅", "L⁵"), spellings()) == ["Vertebra L₅"]
 }
+
+fn finds(typed: Str, name: Str) -> Bool { Query.new(typed).matches(keywords_of(name)) }
+
+// Returns every visible character that has a Unicode property.
+fn chars_with(property: Str) -> List<Char> {
+  ranges = unicode.property_ranges(property) else panic("there's no property {property}")
+  var chars = List<Char>()
+  for range in ranges.chunks(2) {
+    for code in range[0]..=range[1] {
+      char = Char.of(u32(code)) else panic("it's a surrogate")
+      if not unicode.is_default_ignorable(char) { chars.push(char) }
+    }
+  }
+
+  chars
+}
+
+test "no letter or numeral that she types is dropped" {
+  set_time_limit(120s)
+
+  // Unicode calls these letters, but they're two apostrophes and a stroke that stretches a word.
+  not_letters: List<Char> = ['ʼ', 'ʻ', '\u{640}']
+  (blank, only_q) = (Keywords { text: "" }, keywords_of("Q"))
+  for char in chars_with(each("Number", "Letter")).filter(char => not not_letters.has(char)) {
+    is_dropped = Query.new("{char}").matches(blank) or Query.new("q{char}").matches(only_q)
+    expect (char, is_dropped) == (char, false)
+  }
+}
+
+test "every numeral finds itself" {
+  for char in chars_with("Number") {
+    expect finds("{char}", "Q {char}") and finds("q{char}x", "Q{char}x")
+  }
+}
+
+test "each of these numerals is the same as its plain spelling, in a name and in a search" {
+  (numerals, plain) = each(
+    ("ⅠⅡⅢⅣⅤⅥⅦⅧⅨⅩⅪⅫⅬⅭⅮⅯ", "i ii iii iv v vi vii viii ix x xi xii l c d m"),
+    ("ⅰⅱⅲⅳⅴⅵⅶⅷⅸⅹⅺⅻⅼⅽⅾⅿ", "i ii iii iv v vi vii viii ix x xi xii l c d m"),
+    ("ↅↆↀ", "vi l m"),
+    ("⁰¹²³⁴⁵⁶⁷⁸⁹", "0 1 2 3 4 5 6 7 8 9"),
+    ("₀₁₂₃₄₅₆₇₈₉", "0 1 2 3 4 5 6 7 8 9"),
+  )
+
+  forms = ["#", "q#", "#q", "q1-#", "q1#", "q-#", "#.#"]
+  (typed, name) = (each(forms), each(forms))
+  for at, spelled in plain.words().list() {
+    numeral = "{numerals.char_list()[at]}"
+    is_found = finds(typed.replace("#", spelled), name.replace("#", spelled))
+    expect finds(typed.replace("#", numeral), name.replace("#", spelled)) == is_found
+    expect finds(typed.replace("#", spelled), name.replace("#", numeral)) == is_found
+  }
+}
+
+test "a word is still found after a numeral that has no plain spelling" {
+  expect finds("head", "①Head") and finds("inch", "½inch") and not finds("②head", "①Head")
+}
