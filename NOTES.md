@@ -36,6 +36,7 @@
 - A catalog's word with hyphens, full stops or apostrophes (straight, curly or ʼ) is found by the beginning of each of its parts, and of its spelling without them. Leaving out just its apostrophes works too: "oie", "doie" and "pattedoie" all find "Patte-d'oie". Any dash counts as a hyphen.
 - A typed word with those matches if all its parts do, or if its spelling without them does.
 - A hyphen or a full stop between two digits always separates words, so "t12" and "T1-2" don't find each other.
+- In a search and in what it searches, a Roman numeral that's one character, or a raised or lowered digit, counts as its plain spelling. So "Ⅶ" also finds "Ⅷ", as "vii" does. Any other numeral, such as ① or ½, matches only itself, and a letter or digit after it starts a new word.
 - What a search takes as the same doesn't make two names the same in a catalog or a shot. "Gerdy's" and "Gerdys" are two names.
 - A name that's too wide for its row is cut before its last word, so that its side can be seen.
 - On 40 columns or more, a search of up to 20 plain letters and spaces is seen whole, while it's typed and after Enter. Until it's cleared, the counts, the level and the side give way to it in that order if they have to, and the hint about Esc is shown only if it fits.

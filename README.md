@@ -16,7 +16,7 @@ The two trees are on the left. The panel at the top right has the structures tha
 | ↑ ↓, Page Up, Page Down, Home, End | Moves |
 | → or Enter, ← | Opens a branch, or goes back. In the preview, the arrows scroll sideways |
 | i, x, c | Includes, excludes or clears. In a tree, that's every structure at the top right. In the structures, it's just the current one |
-| / | Searches names, synonyms and branches, as in `left acl` or `knee lig`. You may put in or leave out hyphens, full stops and apostrophes, so `tmj` finds `T.M.J.` and `ilio-tibial` finds `Iliotibial`. Enter goes to what's found, and Esc clears it |
+| / | Searches names, synonyms and branches, as in `left acl` or `knee lig`. You may put in or leave out hyphens, full stops and apostrophes, so `tmj` finds `T.M.J.` and `ilio-tibial` finds `Iliotibial`. `Ⅶ` is the same as `VII`, and `L₅` as `L5`. Enter goes to what's found, and Esc clears it |
 | s | Shows both sides, the left or the right |
 | d | Goes to the next level of detail |
 | u | Undoes the last change to the selection |

@@ -55,7 +55,7 @@ pub fn Query.matches(self, keywords: Keywords) -> Bool {
 fn words_of(text: Str) -> List<Word> {
   // This gets a space between words, and a hyphen between a word's parts.
   var marked = "", previous: Char? = none, gap = ""
-  for char in text_search.fold(spelling.key(text)).chars {
+  for char in folded(text).chars {
     if not is_in_word(char) {
       gap.push_char(char)
       continue
@@ -82,6 +82,11 @@ fn words_of(text: Str) -> List<Word> {
 
 // Whether two characters, with `gap` between them, are in different words.
 fn separates(before: Char, gap: Str, after: Char) -> Bool {
+  // This lets "head" find "①Head".
+  if unicode.category(before) is :other_number and unicode.category(after) is not :other_number {
+    return true
+  }
+
   if unicode.is_digit(before) and unicode.is_digit(after) {
     return gap.chars.any(char => char != '\'')
   }
@@ -89,4 +94,28 @@ fn separates(before: Char, gap: Str, after: Char) -> Bool {
   not gap.chars.all(char => char is '\'' | '.' or unicode.category(char) is :dash_punctuation)
 }
 
-fn is_in_word(char: Char) -> Bool { unicode.is_letter(char) or unicode.is_digit(char) }
+fn is_in_word(char: Char) -> Bool {
+  unicode.is_letter(char)
+    or unicode.category(char) is :decimal_number | :letter_number | :other_number
+}
+
+// Returns the text in lower case, with plain numerals and no accents.
+fn folded(text: Str) -> Text {
+  var plain = ""
+  for char in text.chars {
+    if plain_numeral(char) is some(numeral) { plain.add(numeral) } else { plain.push_char(char) }
+  }
+
+  text_search.fold(spelling.key(plain))
+}
+
+// NFKC is kept to these characters, since it would also turn ™ into letters, and split ½ in two.
+fn plain_numeral(char: Char) -> Text? {
+  match char {
+    'Ⅰ'..='ⅿ' | '⁰' | '¹' | '²' | '³' | '⁴'..='⁹' | '₀'..='₉' => unicode.nfkc("{char}")
+    'ↅ' => "VI"
+    'ↆ' => "L"
+    'ↀ' => "M"
+    else => none
+  }
+}
