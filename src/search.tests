@@ -217,3 +217,9 @@ test "each of these numerals is the same as its plain spelling, in a name and in
 test "a word is still found after a numeral that has no plain spelling" {
   expect finds("head", "①Head") and finds("inch", "½inch") and not finds("②head", "①Head")
 }
+
+test "a vowel sign has to match, but an Arabic vowel point doesn't" {
+  expect found(each("कान", "का"), spellings()) == ["Ear"] and found("नाक", spellings()) == ["Nose"]
+  expect found(each("घुट", "ركبة", "رُكْبَة"), spellings()) == ["Knee"]
+  expect found(each("टना", "घटना"), spellings()).is_empty()
+}

@@ -568,3 +568,11 @@ test "the advice to reopen a shot is whole in a small pane" {
   expect judge.squeezed(desk.press("p"))
     .contains("The shot's file has changed. Quit and reopen it.")
 }
+
+test "vowel signs and numerals that she types reach the search" {
+  rows = "Ear,no,Head,Senses,कान\nNose,no,Head,Senses,नाक\nFacial nerve,no,Head,Nerves,CN Ⅶ"
+  (typed, name) = each(("कान", "Ear"), ("नाक", "Nose"), ("Ⅶ", "Facial nerve"))
+  var desk = Desk.with_catalog(samples.from_rows(rows, ""))
+  _ = desk.press("/{typed}\ti")
+  expect desk.app.shot.text().ends_with("Missing (1):\n  {name}: no model\n")
+}
