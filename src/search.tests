@@ -223,3 +223,48 @@ test "a vowel sign has to match, but an Arabic vowel point doesn't" {
   expect found(each("घुट", "ركبة", "رُكْبَة"), spellings()) == ["Knee"]
   expect found(each("टना", "घटना"), spellings()).is_empty()
 }
+
+fn marks_of(script: Str) -> List<Char> {
+  marks = Set.of(chars_with("Mark"))
+  chars_with(script).filter(char => marks.has(char))
+}
+
+const scripts_with_vowel_signs = "Devanagari Bengali Gurmukhi Gujarati Oriya Tamil Telugu Kannada"
+  + " Malayalam Sinhala Thai Lao Tibetan Myanmar Khmer Thaana Javanese Balinese Tagalog Chakma"
+
+test "every sign of these scripts belongs to its word, and has to match" {
+  script = each(scripts_with_vowel_signs.words().map(word => Text(word)))
+  letters = chars_with(script).filter(char => unicode.is_letter(char))
+  (first, second) = (letters[14], letters[15])
+  for sign in marks_of(script) {
+    word = "{first}{sign}{second}"
+    expect finds(word, word) and finds("{first}{sign}", word)
+    expect not finds("{second}", word) and not finds("{first}{second}", word)
+    expect not finds(word, "{first}{second}") and not finds(word, "{second}{sign}{first}")
+    expect not finds("{sign}", "{first}") and not finds("{first}{sign}", "{first}")
+  }
+}
+
+test "no accent, or Hebrew or Arabic point, has to match or splits a word" {
+  (script, first, second) = each(
+    ("Inherited", "e", "b"),
+    ("Inherited", "क", "न"),
+    ("Cyrillic", "о", "к"),
+    ("Hebrew", "ב", "ר"),
+    ("Arabic", "ر", "ب"),
+  )
+
+  // Greek's lowered iota counts as that letter.
+  for accent in marks_of(script).filter(mark => mark != '\u{345}') {
+    (word, plain) = ("{first}{accent}{second}", "{first}{second}")
+    expect finds(word, plain) and finds(plain, word) and not finds(second, word)
+  }
+}
+
+test "spellings that a search takes as the same are still different names" {
+  (one, other) =
+    each(("Ilio-tibial", "Iliotibial"), ("CN Ⅶ", "CN VII"), ("L₅", "L5"), ("رُكبة", "ركبة"))
+  studio = samples.from_rows("{one},no,Z,Z,\n{other},no,Z,Z,", "")
+  expect studio.find_all(one) == [0] and studio.find_all(other) == [1]
+  expect found(one, studio).size == 2
+}
