@@ -1,6 +1,7 @@
 # Notes
 
 ## Open questions
+- Should the other signs of a script such as Hindi's or Thai's have to match in a search, like its vowel signs? Those are the nukta, the virama, the nasal signs and the tone marks. For now they do, since they're part of the spelling, so फेफडा doesn't find फेफड़ा (lung).
 - Should a `use` line put a file on the list even if it has something excluded, or nothing included? For now it doesn't, since rules 2 and 5 forbid that. The file is listed as not used, with that reason, and comes onto the list as soon as the marks allow it.
 - If two files that a shot asks for share a structure, which should stay? Rule 1 allows only one. For now it's the earlier line's, even if the later file would cover more, so that changing the level never swaps them.
 
@@ -22,6 +23,7 @@
 15. A shot with no `use` line prints and saves exactly as it did before there were such lines.
 16. My keys do the same thing however fast I type them, apart from those that a terminal can't tell from others, which README.md lists.
 17. p never prints if my shot's file had changed before I pressed it, since I last opened or saved it.
+18. No letter, numeral or vowel sign that I type is dropped from a search.
 
 ## Other rules
 - Including a branch leaves its exclusions in place. She lifts one by clearing it, or by including that one structure.
@@ -37,6 +39,7 @@
 - A typed word with those matches if all its parts do, or if its spelling without them does.
 - A hyphen or a full stop between two digits always separates words, so "t12" and "T1-2" don't find each other.
 - In a search and in what it searches, a Roman numeral that's one character, or a raised or lowered digit, counts as its plain spelling. So "Ⅶ" also finds "Ⅷ", as "vii" does. Any other numeral, such as ① or ½, matches only itself, and a letter or digit after it starts a new word.
+- In a search, a vowel sign belongs to its word, and has to match like a letter. Hebrew and Arabic vowel points are ignored, as accents are. So are invisible characters and the stroke that stretches an Arabic word, and ʻ counts as an apostrophe, though Unicode calls some of those letters.
 - What a search takes as the same doesn't make two names the same in a catalog or a shot. "Gerdy's" and "Gerdys" are two names.
 - A name that's too wide for its row is cut before its last word, so that its side can be seen.
 - On 40 columns or more, a search of up to 20 plain letters and spaces is seen whole, while it's typed and after Enter. Until it's cleared, the counts, the level and the side give way to it in that order if they have to, and the hint about Esc is shown only if it fits.

@@ -16,7 +16,7 @@ The two trees are on the left. The panel at the top right has the structures tha
 | ↑ ↓, Page Up, Page Down, Home, End | Moves |
 | → or Enter, ← | Opens a branch, or goes back. In the preview, the arrows scroll sideways |
 | i, x, c | Includes, excludes or clears. In a tree, that's every structure at the top right. In the structures, it's just the current one |
-| / | Searches names, synonyms and branches, as in `left acl` or `knee lig`. You may put in or leave out hyphens, full stops and apostrophes, so `tmj` finds `T.M.J.` and `ilio-tibial` finds `Iliotibial`. `Ⅶ` is the same as `VII`, and `L₅` as `L5`. Enter goes to what's found, and Esc clears it |
+| / | Searches names, synonyms and branches, as in `left acl` or `knee lig`. You may put in or leave out hyphens, full stops and apostrophes, so `tmj` finds `T.M.J.` and `ilio-tibial` finds `Iliotibial`. `Ⅶ` is the same as `VII`, and `L₅` as `L5`. Accents and Hebrew and Arabic vowel points are ignored, but vowel signs, as in `कान`, have to match. Enter goes to what's found, and Esc clears it |
 | s | Shows both sides, the left or the right |
 | d | Goes to the next level of detail |
 | u | Undoes the last change to the selection |
@@ -170,7 +170,7 @@ That a good catalog is accepted is only tested. Nothing notices one structure th
 - src/judge.tests checks every line of a list, and that it's the best, by trying every set of files around those that you asked for. That's on catalogs of up to 8 structures and 7 files. The search by itself is also tried on tangles of 18 files.
 - src/planner.tests checks that a list whose search was cut short is no worse than one with no search, and that no model would improve it by replacing its structures' own files.
 - src/typing.tests sends the whole program the same keys one at a time, in bursts and all at once, and compares the screen, the list and the shot's file. That speed makes no difference isn't proved.
-- src/search.tests tries apostrophes at each place in a word, in names, synonyms and branches. It also tries every way to punctuate a short name against every way to punctuate a search for it.
+- src/search.tests tries apostrophes at each place in a word, in names, synonyms and branches. It also tries every way to punctuate a short name against every way to punctuate a search for it. It checks that no letter or numeral in Unicode is dropped from a search, and tries every sign of twenty scripts inside a word.
 - src/view.tests checks that a search of up to 20 characters is seen whole on 40 to 80 columns, after each letter and after Enter.
 - src/main.tests checks the exit codes, that the terminal is put back, and the line that's given for text that isn't UTF-8.
 - src/shots.tests runs the whole program on a simulated disk. Before each file operation of a save, it tries a kill, SIGTERM, a power cut, a failing disk and a second picker's save.

@@ -97,6 +97,18 @@ fn separates(before: Char, gap: Str, after: Char) -> Bool {
 fn is_in_word(char: Char) -> Bool {
   unicode.is_letter(char)
     or unicode.category(char) is :decimal_number | :letter_number | :other_number
+    or is_mark(char)
+}
+
+// A mark goes on a letter, as a vowel sign or an accent does.
+fn is_mark(char: Char) -> Bool {
+  unicode.category(char) is :nonspacing_mark | :spacing_mark | :enclosing_mark
+}
+
+// Hebrew and Arabic vowel points count as accents. Other scripts' marks are part of the spelling.
+fn is_accent(char: Char) -> Bool {
+  is_mark(char)
+    and unicode.script(char) is :inherited | :common | :cyrillic | :coptic | :hebrew | :arabic
 }
 
 // Returns the text in lower case, with plain numerals and no accents.
@@ -106,7 +118,8 @@ fn folded(text: Str) -> Text {
     if plain_numeral(char) is some(numeral) { plain.add(numeral) } else { plain.push_char(char) }
   }
 
-  text_search.fold(spelling.key(plain))
+  // `fold` drops only the common accents.
+  unicode.split_where(text_search.fold(spelling.key(plain)), is_accent).join("")
 }
 
 // NFKC is kept to these characters, since it would also turn ™ into letters, and split ½ in two.
