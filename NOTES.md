@@ -2,8 +2,6 @@
 
 ## Open questions
 - Should the other signs of a script such as Hindi's or Thai's have to match in a search, like its vowel signs? Those are the nukta, the virama, the nasal signs and the tone marks. For now they do, since they're part of the spelling, so फेफडा doesn't find फेफड़ा (lung).
-- Should a `use` line put a file on the list even if it has something excluded, or nothing included? For now it doesn't, since rules 2 and 5 forbid that. The file is listed as not used, with that reason, and comes onto the list as soon as the marks allow it.
-- If two files that a shot asks for share a structure, which should stay? Rule 1 allows only one. For now it's the earlier line's, even if the later file would cover more, so that changing the level never swaps them.
 
 ## Rules that must always hold
 1. No structure is in two of my files, however I reached it, and even if it only came along in a combined model.
@@ -30,7 +28,7 @@
 - A combined model may bring along structures that she hasn't marked, even of the other side, but only when that covers more of her selection, or she asked for that file. The list names them.
 - If a structure has no model at her level of detail, the nearest level stands in, and the list says so. The structure isn't called missing.
 - A structure whose only models would double something is missing, with that reason, and the picker decides which to leave out.
-- A file that she asks for gets the first of these reasons that's true, and is on the list if none is: it's not in the catalog, it has something excluded, it has nothing included, or it overlaps a file that she asked for earlier and got. Sharing a structure that she hasn't marked counts as overlapping.
+- A file that she asks for gets the first of these reasons that's true, and is on the list if none is: it's not in the catalog, it has something excluded, it has nothing included, or it overlaps a file that she asked for earlier and got. Sharing a structure that she hasn't marked counts as overlapping, and the earlier line wins even if the later file would cover more.
 - A file that she asks for stays even if that leaves something missing, whose only models overlap it.
 - A structure that isn't paired is on one side if its name ends in a space and "(left)" or "(right)", compared as names are. Any other, even "Left ventricle", is on show, and so is marked with its branch, whichever side is chosen. A pair has both sides, whatever its name.
 - A search matches the beginnings of words, in any order, whatever their case and accents. Every word has to match.

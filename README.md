@@ -71,6 +71,13 @@ With nothing unsaved, p looks at the file before it prints:
 
 `--print` writes no file, and exits with 2 if SHOT isn't given or doesn't exist.
 
+## Take care
+- **A quick `ww` overwrites** someone else's change to the shot before you can read the warning.
+- **A save breaks hard links.** The file's other names keep the old text. Symbolic links are followed.
+- **An exclusion without a side is saved only for the sides that exist.** If the catalog has only `Plantaris (left)`, `exclude Plantaris` is saved as `exclude Plantaris (left)`, and a right one that's added later isn't excluded.
+- **The catalog is read only at the start.** If it changes, p still prints from the old one, so quit and reopen.
+- **Closing the terminal loses unsaved work,** as Ctrl-C does.
+
 ## Keeping a file that you've animated
 A line `use FILE` puts that model file on your list, whatever your level, and the picker chooses the other files around it. FILE is the rest of the line, without the spaces around it, and has to match the catalog's file name exactly. These lines change no mark, and no key adds or removes them. A save writes them after `lod`, each once, in your order.
 
@@ -83,7 +90,7 @@ A line `use FILE` puts that model file on your list, whatever your level, and th
 | has nothing included | Include one of its structures |
 | overlaps a file asked for earlier | Move its line above the other's, since the earlier line wins |
 
-A file that you ask for stays even if something else is then missing, because its only models overlap that file. The picker reads a shot only when it starts, so reopen it after you edit these lines. Overwriting the changed file with w would lose your edit.
+A file that you ask for stays even if something else is then missing, because its only models overlap that file. The picker takes in a shot's lines only when it starts, so reopen it after you edit these lines. Overwriting the changed file with w would lose your edit.
 
 ## How files are chosen
 The files that you ask for are taken first, as above. Of the lists that have those, double nothing and have nothing excluded, it picks the one that covers most of what you included. Ties go to the fewest structures that you didn't include, then the nearest level of detail, then the fewest files, and then the fewest polygons. If the combined models overlap in too many ways to try in about a second, it uses the best list that it found, and says so.
