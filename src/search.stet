@@ -28,7 +28,8 @@ pub fn Keywords.new(structure: Structure, studio: Catalog) -> Keywords {
     if id != tree.root { names.push(studio.systems.branches[id].name) }
   }
 
-  // Leaving out just the apostrophes lets "doie" find "Patte-d'oie".
+  // Leaving out just the apostrophes lets "doie" find "Patte-d'oie". ʼ goes in a step of its own,
+  // so that "arcys" finds "dʼArcy's" too.
   written = names.join(" ")
   closed_up = written.replace("'", "").replace("’", "")
   var texts: List<Text> = [written, closed_up, closed_up.replace("ʼ", "")]

@@ -189,6 +189,10 @@ test "no letter or numeral that she types is dropped" {
   }
 }
 
+test "a hyphenated word's part is found without its apostrophes" {
+  expect finds("doie", each("Patte-d'oie", "Patte-dʼoie")) and finds("arcys", "dʼArcy's")
+}
+
 test "every numeral finds itself" {
   for char in chars_with("Number") {
     expect finds("{char}", "Q {char}") and finds("q{char}x", "Q{char}x")
