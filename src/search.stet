@@ -35,16 +35,18 @@ pub fn Keywords.new(structure: Structure, studio: Catalog) -> Keywords {
   var texts: List<Text> = [written, closed_up, closed_up.replace("ʼ", "")]
   texts.dedup()
 
-  var text = ""
-  for word in words_of(texts.join(" ")) {
-    text.add(word.bare)
-    for part in word.parts[1..] { text.add(part) }  // The first part begins the bare spelling.
+  words = tidied(texts.join(" "))
+  var text = " " + words.replace("-", " ")
+  for word in words.words() {
+    if word.has('-') { text.add(bare_keyword(word)) }
   }
 
   Keywords { text }
 }
 
-pub fn Query.new(typed: Str) -> Query { Query { words: words_of(typed) } }
+pub fn Query.new(typed: Str) -> Query {
+  Query { words: tidied(typed).words().map(word => Word.new(word)) }
+}
 
 pub fn Query.matches(self, keywords: Keywords) -> Bool {
   @words.all(word => {
@@ -53,9 +55,16 @@ pub fn Query.matches(self, keywords: Keywords) -> Bool {
   })
 }
 
-fn words_of(text: Str) -> List<Word> {
-  // This gets a space between words, and a hyphen between a word's parts.
-  var marked = "", previous: Char? = none, gap = ""
+fn Word.new(word: Str) -> Word {
+  Word { parts: word.split('-').map(part => " {part}"), bare: bare_keyword(word) }
+}
+
+fn bare_keyword(word: Str) -> Text { " " + word.replace("-", "") }
+
+// Returns just the folded words, with a space between them, and a hyphen between a word's parts.
+// So "T.M.J. (left)" becomes "t-m-j left".
+fn tidied(text: Str) -> Text {
+  var words = "", previous: Char? = none, gap = ""
   for char in folded(text).chars {
     if not is_in_word(char) {
       gap.push_char(char)
@@ -64,21 +73,18 @@ fn words_of(text: Str) -> List<Word> {
 
     if previous is some(before) {
       if separates(before, gap, char) {
-        marked.push(' ')
+        words.push(' ')
       } else if not gap.is_empty() {
-        marked.push('-')
+        words.push('-')
       }
     }
 
-    marked.push_char(char)
+    words.push_char(char)
     previous = char
     gap.clear()
   }
 
-  marked.words().map(word => Word {
-    parts: word.split('-').map(part => " {part}"),
-    bare: " {word.replace("-", "")}",
-  })
+  words
 }
 
 // Whether two characters, with `gap` between them, are in different words.
