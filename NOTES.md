@@ -51,7 +51,7 @@
 - If the catalog has no Plantaris, `exclude Plantaris` and `include Plantaris (left)` are two unknown names, so both are kept and listed. The exclusion wins once the catalog has that structure.
 - A shot with no file yet isn't unsaved until its marks or level change, so until then only w makes the file. A save never makes a folder.
 - After a save is refused because the file has appeared or changed, w overwrites whatever the file has by then, even a mark or a `use` line that was written there meanwhile. Any other key withdraws that offer, though with the shot unsaved, p is refused in the same way and so makes it again. A click isn't a key.
-- A shot's file has changed only if its bytes differ, even in a way that marks nothing else, or if a pipe has taken its place.
+- A shot's file has changed if its bytes differ, even by a blank line, or if a pipe has taken its place. Writing the same bytes again isn't a change.
 - A shot that was opened from a pipe isn't saved again by p if that pipe has gone. A device, such as a terminal, counts as a pipe.
 - If p can't save at the question about quitting, the question closes.
 - A save waits up to 5 seconds for another picker that's saving the same shot, and then fails.

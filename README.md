@@ -141,7 +141,7 @@ It prints the list that you ended with, or with `--print` the one that it opened
 - Only i, x, c and u change your marks. Each change by i, x or c adds one step to undo, and u restores the last step's marks exactly.
 - It starts with nothing to undo, and with only the shot's marks, at the shot's level or else the catalog's finest. Only d changes the level, and that's not a step to undo.
 - A new search moves both trees to their roots.
-- q alone never quits with an unsaved shot or, without SHOT, with anything marked. p asks for the list, unless the shot's file stops it, and one that it finds unchanged never does.
+- q alone never quits with an unsaved shot or, without SHOT, with anything marked. p asks for the list, or else reports a problem with the shot's file. It always asks if it finds that file unchanged.
 
 Which words match a search, which branches a structure is under, which panel gets a key, where the cursor is, and which level comes next are only tested. So is that your steps to undo survive other keys, such as the arrows.
 
@@ -173,7 +173,7 @@ That "earlier" follows the order of the shot's lines, and that the other files a
 That a good catalog is accepted is only tested. Nothing notices one structure that's listed under two different names.
 
 ## What's tested
-- src/keys.tests presses generated keys on generated catalogs, in the program and in a plain twin that keeps its own marks, level, history and position. After each key it compares all four panels. It does the same on generated shots, with and without `use` lines, whose file others change or delete meanwhile, and there it also compares the file, and reopens it after each w that saves and each p that prints. Page Up, Page Down and clicks have only a few cases, in src/view.tests, and the mouse wheel has none.
+- src/keys.tests presses generated keys on generated catalogs, in the program and in a plain twin that keeps its own marks, level, history and position. After each key it compares all four panels. It does the same on generated shots, with and without `use` lines, whose file others change or delete meanwhile, and there it also compares the file, and reopens it after each w that saves and each p that prints. Page Up, Page Down and clicks have only a few cases, in src/view.tests, and nothing checks where the mouse wheel goes.
 - src/judge.tests checks every line of a list, and that it's the best, by trying every set of files around those that you asked for. That's on catalogs of up to 8 structures and 7 files. The search by itself is also tried on tangles of 18 files.
 - src/planner.tests checks that a list whose search was cut short is no worse than one with no search, and that no model would improve it by replacing its structures' own files.
 - src/typing.tests sends the whole program the same keys one at a time, in bursts and all at once, and compares the screen, the list and the shot's file. That speed makes no difference isn't proved.
