@@ -89,7 +89,7 @@ pub fn Shot.to_picks(self) -> Picks {
   }
 
   claim result.named.last_items(@unknown.value.size) == @unknown.value
-  claim result.asked == @asked.value  // Rule 14.
+  claim result.asked == @asked.value  // Rule 11.
 
   named = naming.from_marks(@studio.value, @selection.marks) + @unknown.value
   Picks { lod: @lod, asked: @asked.value, named }
@@ -182,7 +182,7 @@ pub fn App.new(take studio: Catalog, opened: Picks = Picks {}) -> App {
     }
   }
 
-  // Rule 14: it keeps each `use` line, once, and adds none.
+  // Rule 11: it keeps each `use` line, once, and adds none.
   claim every file: Text { result.shot.asked.value.has(file) == opened.asked.has(file) }
   claim result.shot.asked.value.all_distinct(file => file)
 

@@ -94,7 +94,7 @@ fn print_key(edit app: App) {
         and ui.quit never called)
   }
 
-  // Rule 17: it does so only once it has found the file unchanged, or has saved it.
+  // Rule 15: it does so only once it has found the file unchanged, or has saved it.
   claim if app.wants_print and not old app.wants_print {
     app.file is none or last ShotFile.status returned :unchanged or ShotFile.save returned _
   }
