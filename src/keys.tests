@@ -6,12 +6,13 @@ import system { FakeDisk }
 import extra/term_ui as ui
 import extra/tui
 import ./app { App }
+import ./desk { Desk }
 import ./judge { Request, squeezed }
+import ./keyboard
 import ./plain { Drawn, Part, Route }
 import ./selection { Mark }
 import ./shot_file
 import ./twin { Key, Place, Twin }
-import ./view
 
 with Fs, Disk, FileInfo, FileControl = FakeDisk.new()
 
@@ -27,26 +28,17 @@ fn bytes_of(key: Key) -> Text {
   match key {
     :char(letter) => "{letter}"
     :tab => "\t"
-    :back_tab => "\x1b[Z"
-    :up => "\x1b[A"
-    :down => "\x1b[B"
-    :right => "\x1b[C"
-    :left => "\x1b[D"
-    :home => "\x1b[H"
-    :end => "\x1b[F"
+    :back_tab => keyboard.back_tab
+    :up => keyboard.up
+    :down => keyboard.down
+    :right => keyboard.right
+    :left => keyboard.left
+    :home => keyboard.home
+    :end => keyboard.end
     :enter => "\r"
-    :escape => "\x1b"
-    :backspace => "\x7f"
+    :escape => keyboard.escape
+    :backspace => keyboard.backspace
   }
-}
-
-type Picker { app: App, session: ui.Session }
-
-fn Picker.new(take app: App) -> Picker { Picker { app, session: ui.Session.new(screen_size) } }
-
-fn Picker.press(edit self, bytes: Str) -> tui.Frame {
-  @session.send_keys(bytes)
-  @session.render((edit provider) => with ui.View = edit provider { view.show(edit @app) })
 }
 
 test "whatever she presses, on any catalog, the screen and the list are the twin's" (
@@ -66,10 +58,10 @@ test "in these evenly drawn sessions, the screen and the list are the twin's" {
 
 fn play(drawn: Drawn, choices: [u8]) {
   (known, studio) = drawn.catalogs()
-  var picker = Picker.new(App.new(studio)), model = Twin.new(known)
-  expect_agreement(picker.press(""), picker.app, model)
+  var desk = Desk.with_app(App.new(studio), screen_size), model = Twin.new(known)
+  expect_agreement(desk.frame_after(""), desk.app, model)
   for choice in choices {
-    press_in_both(keys[choice % keys.size], edit picker, edit model)
+    press_in_both(keys[choice % keys.size], edit desk, edit model)
   }
 }
 
@@ -98,7 +90,7 @@ test "p does as the twin does after any four of her keys and others' changes to 
   var model = Twin.new(known)
   model.open(each<Text?>(none, ""), none, [], [])
   put_on_disk(model)
-  var picker = Picker.new(App.open(studio, shot_file.open("a.shot")))
+  var desk = Desk.with_app(App.open(studio, shot_file.open("a.shot")), screen_size)
 
   // The file is deleted, emptied, or given another level.
   texts: List<Text?> = [none, "", "lod 9\n"]
@@ -107,11 +99,11 @@ test "p does as the twin does after any four of her keys and others' changes to 
     if step < 3 {
       replace_on_disk(texts[step], edit model)
     } else {
-      press_in_both(:char(['i', 'w', 'p'][step - 3]), edit picker, edit model)
+      press_in_both(:char(['i', 'w', 'p'][step - 3]), edit desk, edit model)
     }
   }
 
-  press_in_both(:char('p'), edit picker, edit model)
+  press_in_both(:char('p'), edit desk, edit model)
 }
 
 // Opens a shot whose names are drawn from this catalog and an earlier one.
@@ -120,8 +112,8 @@ fn play_shot(drawn: Drawn, earlier: Drawn, line_choices: [u8], choices: [u8]) {
   var model = Twin.new(known)
   open_drawn_shot(edit model, known.parts + earlier.catalogs().0.parts, line_choices)
   put_on_disk(model)
-  var picker = Picker.new(App.open(studio, shot_file.open("a.shot")))
-  expect_agreement(picker.press(""), picker.app, model)
+  var desk = Desk.with_app(App.open(studio, shot_file.open("a.shot")), screen_size)
+  expect_agreement(desk.frame_after(""), desk.app, model)
 
   for choice in choices {
     step = choice % (keys.size + 12)
@@ -132,11 +124,11 @@ fn play_shot(drawn: Drawn, earlier: Drawn, line_choices: [u8], choices: [u8]) {
 
     // The spare steps are all w, so that it often comes twice in a row.
     key = keys.get(step - 3) else Key.char('w')
-    press_in_both(key, edit picker, edit model)
-    if key is :char('w') and picker.app.notice.starts_with("Saved") {
+    press_in_both(key, edit desk, edit model)
+    if key is :char('w') and desk.app.notice.starts_with("Saved") {
       reopened = App.open(studio, shot_file.open("a.shot")).shot
-      expect reopened.selection == picker.app.shot.selection and reopened.lod == model.lod
-      expect reopened.text() == picker.app.shot.text()
+      expect reopened.selection == desk.app.shot.selection and reopened.lod == model.lod
+      expect reopened.text() == desk.app.shot.text()
     }
   }
 }
@@ -191,27 +183,27 @@ fn expect_on_disk(model: Twin) {
   expect Fs.files.all((name, _) => name == "a.shot")
 }
 
-fn press_in_both(key: Key, edit picker: Picker, edit model: Twin) {
+fn press_in_both(key: Key, edit desk: Desk, edit model: Twin) {
   var next = copy model
   next.press(key)
 
   // A key that ends the program is tried on a copy, so that the rest still get their turn.
   if next.ending is some(ending) {
-    var ended = copy picker
+    var ended = copy desk
     _ = ended.press(bytes_of(key))
     expect ended.session.has_quit() and ended.app.wants_print == (ending is :printed)
-    expect ended.app.shot.report == picker.app.shot.report
+    expect ended.app.shot.report == desk.app.shot.report
     expect_on_disk(next)
     expect_no_stale_list(ended.app)
     return put_on_disk(model)
   }
 
   model = next
-  frame = picker.press(bytes_of(key))
-  expect not picker.session.has_quit() and not picker.app.wants_print
-  expect_agreement(frame, picker.app, model)
+  frame = desk.frame_after(bytes_of(key))
+  expect not desk.session.has_quit() and not desk.app.wants_print
+  expect_agreement(frame, desk.app, model)
   expect_on_disk(model)
-  expect_harmless_advice(picker.app.notice, model)
+  expect_harmless_advice(desk.app.notice, model)
 }
 
 // A list that's printed is the one that the shot's file would give now.

@@ -2,6 +2,7 @@
 import sockets { FakeSignals }
 import system { FakeDisk, FakeEnv, FakeLog, FakeStdin, FakeStdout }
 import unix { FakeTerminal }
+import ./keyboard { ctrl_c }
 import ./samples
 
 fn disk_with_sample() -> FakeDisk {
@@ -36,7 +37,7 @@ test "p prints the list once the screen is gone" {
 
 test "Ctrl-C isn't a success, and prints no list" {
   run_as_written()
-  Stdin.after(1s, "\t\ti\x03")
+  Stdin.after(1s, "\t\ti{ctrl_c}")
   expect main() == 130 and not Stdout.out.ends_with("polygons\n")
 }
 

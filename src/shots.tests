@@ -3,6 +3,7 @@ import io
 import sim
 import extra/tui
 import server/scenarios { CommandResult, HostProcess, read_file, run_command, write_file }
+import ./keyboard { ctrl_c, down }
 import ./main as picker
 import ./samples
 
@@ -147,8 +148,6 @@ test "--print needs a shot that exists, and the screen starts afresh without one
 const popliteal = "include Popliteal artery (left) | include Popliteal vein (left)"
   + " | exclude Tibial nerve (left)"
 
-const down = "\x1b[B"
-
 test "w writes each marked structure in the catalog's order and spelling" with scenarios {
   in_studio(() => {
     write_shot("exclude tibial  NERVE | include Tibial nerve (right) | include Patella")
@@ -257,7 +256,7 @@ test "q asks if the shot is unsaved, and neither y nor Ctrl-C saves it" with sce
     process = start()
     expect press(process, each("d", "c")).contains("unsaved")
     expect press(process, "q").contains("Quit without printing?")
-    (key, exit_code) = each(("y", 0), ("\x03", 130))
+    (key, exit_code) = each(("y", 0), (ctrl_c, 130))
     expect finish(process, key, exit_code) == ""
     expect_shot("lod 1 | {popliteal}")
   })
@@ -390,7 +389,7 @@ test "if the shot's folder is gone, the picker stays open with her marks" with s
       expect screen.contains("77 included") and screen.contains("unsaved")
     }
 
-    expect finish(process, "\x03", 130) == ""
+    expect finish(process, ctrl_c, 130) == ""
   })
 }
 

@@ -2,9 +2,9 @@
 // These tests run the real main, since that's where bytes become keys.
 import random
 import server/scenarios { HostProcess }
+import ./keyboard { back_tab, backspace, click, ctrl_c, down, end, escape, left, right, up }
 import ./shots { expect_shot, finish, in_studio, press, start, write_shot }
 
-const escape = "\x1b"
 const vein_shot = "include Popliteal vein (left) | exclude Tibial nerve (left)"
 
 test "Esc and then a new search, all at once, leave the shot alone" with scenarios {
@@ -37,12 +37,9 @@ test "Esc and the next key are two keys in a search, and at the question about q
 
 const letters = "iixcdsuuw///qqnyplaeCé का"
 
-// These are Tab, Shift-Tab, Enter, Backspace, the arrows in both forms, End, Page Down, clicks in
-// two panels, the wheel and a paste.
-const other_keys: List<Text> = ["\t", "\t", "\x1b[Z", "\r", "\r", "\x7f"]
-  + ["\x1b[A", "\x1b[B", "\x1bOB", "\x1b[C", "\x1b[D", "\x1b[F", "\x1b[6~"]
-  + ["\x1b[<0;10;4M\x1b[<0;10;4m", "\x1b[<0;40;5M\x1b[<0;40;5m", "\x1b[<65;40;5M"]
-  + ["\x1b[200~cap\x1b[201~"]
+const other_keys: List<Text> = ["\t", "\t", back_tab, "\r", "\r", backspace]
+  + [up, down, keyboard.application_down, right, left, end, keyboard.page_down]
+  + [click(10, 4), click(40, 5), keyboard.wheel_down(40, 5), keyboard.paste("cap")]
 
 const keys: List<Text> = letters.char_list().map(letter => "{letter}") + other_keys
 
@@ -65,7 +62,7 @@ fn outcome(bursts: [Text]) -> Outcome {
 fn stop(process: HostProcess) -> Outcome {
   exit_code = process.exit_code()
   shown = if exit_code is none { press(process, "") } else { process.stdout() }
-  if exit_code is none { _ = finish(process, "\x03", 130) }
+  if exit_code is none { _ = finish(process, ctrl_c, 130) }
   Outcome { exit_code, shown, shot: scenarios.read_file("knee.shot") }
 }
 

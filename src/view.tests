@@ -1,53 +1,20 @@
-// A Session runs the view with no terminal, on the sample catalog unless a test has its own.
+// Presses keys and reads the screen, on the sample catalog unless a test has its own.
 import system { FakeDisk }
-import ./catalog { Catalog }
+import ./desk { Desk, first_line, report_after, screen_after }
 import ./judge { Request }
+import ./keyboard {
+  back_tab, backspace, click, down, end, escape, home, left, page_down, page_up, right,
+}
 import ./picks
 import ./plain { File }
 import ./samples
-import ./shot_file
 
 with Fs, Disk, FileInfo, FileControl = FakeDisk.new()
-
-const down = "\x1b[B"
-const right = "\x1b[C"
-const left = "\x1b[D"
-const escape = "\x1b"
-const home = "\x1b[H"
-const end = "\x1b[F"
-const back_tab = "\x1b[Z"
-const page_up = "\x1b[5~"
-const page_down = "\x1b[6~"
 
 // These start at the root of the tree that has the focus.
 const to_knee = "{down}{down}{down}{right}{down}{down}"
 const to_ligaments = "{down}{right}{down}"
 const to_nervous = "{down}{down}"
-
-type Desk { app: App, session: ui.Session }
-
-fn Desk.new(size: (Int, Int) = (80, 24)) -> Desk { Desk.with_catalog(samples.studio(), size) }
-
-fn Desk.with_catalog(take studio: Catalog, size: (Int, Int) = (80, 24)) -> Desk {
-  Desk { app: App.new(studio), session: ui.Session.new(size) }
-}
-
-// Returns the text on the screen after these keys.
-fn Desk.press(edit self, keys: Str) -> Text {
-  @session.send_keys(keys, uses_alt: false)
-  @session.render((edit provider) => with ui.View = edit provider { show(edit @app) }).text()
-}
-
-fn screen_after(keys: Str) -> Text {
-  var desk = Desk.new()
-  desk.press(keys)
-}
-
-fn report_after(keys: Str) -> Text {
-  var desk = Desk.new()
-  _ = desk.press(keys)
-  desk.app.shot.report.join("\n")
-}
 
 // Returns the words after `name` on its line, as far as the edge of its panel.
 fn beside(screen: Str, name: Str) -> Text {
@@ -219,9 +186,6 @@ test "the cursor stays put when she marks, undoes or changes the level" {
   expect screen_after("\t\t{down}{down}xudi").contains("Included Brain.")
 }
 
-// Columns and rows count from 1.
-fn click(column: Int, row: Int) -> Text { "\x1b[<0;{column};{row}M\x1b[<0;{column};{row}m" }
-
 test "after a click or a page key, i marks the row that she moved to" {
   (keys, marked) = each(
     (click(40, 5), "Brain"),
@@ -241,7 +205,7 @@ test "a click doesn't reach the panels behind the question about quitting" {
 
 test "a search covers the whole catalog, and its letters aren't commands" {
   var desk = Desk.new()
-  screen = desk.press("{down}/quad fix\x7f\x7f\x7fleft")
+  screen = desk.press("{down}/quad fix{backspace.repeat(3)}left")
   expect screen.contains("Vastus medialis (left)") and screen.contains("0 included, 0 excluded")
   expect beside(screen, "▾ Whole body") == "4" and not desk.session.has_quit()
 }
@@ -290,17 +254,17 @@ fn thorax(
   Desk.with_catalog(samples.from_rows(structures, models))
 }
 
-fn Desk.expect_list(self, files: Str, totals: Str) {
-  first_words = @app.shot.report.map(line => Text(line.cut(' ').0))
+fn expect_list(desk: Desk, files: Str, totals: Str) {
+  first_words = desk.app.shot.report.map(line => Text(line.cut(' ').0))
   expect first_words.filter(word => word.ends_with(".glb")).join(" ") == files
-  expect @app.wants_print and @app.shot.report.has("Total: {totals}")
+  expect desk.app.wants_print and desk.app.shot.report.has("Total: {totals}")
 }
 
 test "a right-side shot has nothing that's only on the left" {
   var desk = thorax(each("Lingula (left)", "Lingula (LEFT)"))
   expect beside(desk.press("ss"), "▾ Whole body") == "3"
   _ = desk.press("ip")
-  desk.expect_list("lv.glb mid.glb sup_r.glb", "3 files, 5,230 polygons")
+  expect_list(desk, "lv.glb mid.glb sup_r.glb", "3 files, 5,230 polygons")
 }
 
 test "a one-sided structure is marked with its own side, or with both" {
@@ -312,13 +276,13 @@ test "a one-sided structure is marked with its own side, or with both" {
 
   var desk = thorax()
   _ = desk.press(keys)
-  desk.expect_list(files, totals)
+  expect_list(desk, files, totals)
 }
 
 test "a combined model may bring along a structure of the other side, and the list names it" {
   var desk = thorax(middle_lobe_model: "both.glb,0,34,Middle lobe (right); Lingula (left)")
   _ = desk.press("ssip")
-  desk.expect_list("both.glb lv.glb sup_r.glb", "3 files, 5,234 polygons")
+  expect_list(desk, "both.glb lv.glb sup_r.glb", "3 files, 5,234 polygons")
   expect desk.app.shot.text()
     .ends_with("Not selected, but in these files (1):\n  Lingula (left): in both.glb\n")
 }
@@ -389,29 +353,27 @@ test "whatever she presses, on any screen, the printed list keeps the rules" (
   judge.expect_true_list(shot.report, files, Request.of(names, shot.selection.marks, shot.lod))
 }
 
-fn top_line(screen: Str) -> Text { screen.cut('\n').0 }
-
 test "a search can be seen in a narrow pane, and Esc brings back what gave way to it" {
   var desk = Desk.new((each(40, 50), 24))
-  before = top_line(desk.press("i"))
-  expect top_line(desk.press("/left knee ligament")).contains("left knee ligament")
-  expect top_line(desk.press("\r")).contains("left knee ligament")
-  expect top_line(desk.press(escape)) == before
+  before = first_line(desk.press("i"))
+  expect first_line(desk.press("/left knee ligament")).contains("left knee ligament")
+  expect first_line(desk.press("\r")).contains("left knee ligament")
+  expect first_line(desk.press(escape)) == before
 }
 
 const long_search = "left medial meniscus"  // This has the 20 characters that always fit.
 
 test "on 40 columns or more, a search is whole after each letter and after Enter" {
   var desk = Desk.new((each(40..=80), 6))
-  before = top_line(desk.press(each("", "ssi")))
+  before = first_line(desk.press(each("", "ssi")))
   _ = desk.press("/")
   for size in 1..=long_search.size {
-    expect top_line(desk.press(long_search[size - 1..size]))
+    expect first_line(desk.press(long_search[size - 1..size]))
       .starts_with(" / {long_search[..size].trim_end()}")
   }
 
-  expect top_line(desk.press("\r")).starts_with(" / {long_search} ")
-  expect top_line(desk.press(escape)) == before
+  expect first_line(desk.press("\r")).starts_with(" / {long_search} ")
+  expect first_line(desk.press(escape)) == before
 }
 
 test "a search is whole however wide the settings are, even if the pane is resized" {
@@ -422,7 +384,7 @@ test "a search is whole however wide the settings are, even if the pane is resiz
   _ = desk.press("")
   for columns in 40..=90 {
     desk.session.resize((columns, 6))
-    expect top_line(desk.press("")).starts_with(" / {long_search} ")
+    expect first_line(desk.press("")).starts_with(" / {long_search} ")
   }
 }
 
@@ -435,7 +397,7 @@ test "the hint, the counts and then the level give way to a search, only as far 
   )
 
   var desk = Desk.new((columns, 24))
-  expect judge.squeezed(top_line(desk.press("i/{long_search}\r"))) == shown
+  expect judge.squeezed(first_line(desk.press("i/{long_search}\r"))) == shown
 }
 
 test "a search takes her letters even if the screen has no room to show it" {
@@ -448,7 +410,7 @@ test "she can keep typing a search after the pane is resized" {
   var desk = Desk.new()
   _ = desk.press("/left medial men")
   desk.session.resize((40, 24))
-  expect top_line(desk.press("iscus")).contains(long_search) and not desk.app.has_marks()
+  expect first_line(desk.press("iscus")).contains(long_search) and not desk.app.has_marks()
 }
 
 test "/ starts a new search" {
@@ -477,17 +439,11 @@ test "a notice lasts until the next key" {
     and not screen_after("is").contains("Included 77")
 }
 
-fn Desk.with_shot(lines: Str, size: (Int, Int) = (80, 24)) -> Desk {
-  Fs.files["knee.shot"] = copy lines.bytes
-  app = App.open(samples.studio(), shot_file.open("knee.shot"))
-  Desk { app, session: ui.Session.new(size) }
-}
-
 test "it starts with a shot's marks and level, and nothing to undo" {
   var desk = Desk.with_shot("include Patella\nlod 1\nexclude Sacrum")
   expect not desk.press("").contains("not in the catalog")
   screen = desk.press("u")
-  expect top_line(screen).contains("LOD 1   2 included, 1 excluded")
+  expect first_line(screen).contains("LOD 1   2 included, 1 excluded")
   expect screen.contains("There's nothing to undo.")
 }
 
@@ -495,7 +451,7 @@ test "opening counts the unknown names, which the top line doesn't, and no key c
   var desk = Desk.with_shot("include Plantaris\nexclude kneecap\ninclude Sacrum")
   screen = desk.press("")
   expect screen.contains("2 names are not in the catalog.") and screen.contains(", 1 missing")
-  expect top_line(screen).contains("1 included, 0 excluded")
+  expect first_line(screen).contains("1 included, 0 excluded")
 
   _ = desk.press(each("i", "x", "c", "cu", "d"))
   expect desk.app.shot.text().contains(
@@ -507,8 +463,7 @@ test "a level that the catalog lacks is kept, and d goes to the next coarser or 
   (lod, file, next) =
     each((0, "near.glb", 1), (2, "near.glb", 4), (3, "far.glb", 4), (255, "far.glb", 1))
   studio = samples.from_rows("Sacrum,no,Pelvis,Bones,", "far.glb,4,10,Sacrum\nnear.glb,1,90,Sacrum")
-  app = App.new(studio, picks.parse("a.shot", "lod {lod}"))
-  var desk = Desk { app, session: ui.Session.new((80, 24)) }
+  var desk = Desk.with_app(App.new(studio, picks.parse("a.shot", "lod {lod}")))
   expect desk.press("i").contains("   LOD {lod}   ")
   expect desk.app.shot.text().ends_with("Not at LOD {lod} (1):\n  {file}\n")
   expect desk.press("d").contains("   LOD {next}   ")
@@ -538,20 +493,20 @@ test "it says that a shot is unsaved while its marks or level aren't those last 
 
 test "on 40 columns or more, only a search that needs the room hides that a shot is unsaved" {
   var desk = Desk.with_shot("", (each(40..=90), 6))
-  before = top_line(desk.press("i"))
+  before = first_line(desk.press("i"))
   expect before.ends_with("   unsaved")
 
   _ = desk.press("/")
   for size in 1..=long_search.size {
-    line = top_line(desk.press(long_search[size - 1..size]))
+    line = first_line(desk.press(long_search[size - 1..size]))
     expect line.starts_with(" / {long_search[..size].trim_end()}")
 
     // This is room for the cursor, a gap, the word and another gap.
     expect line.ends_with("   unsaved") or not line[3 + size..].starts_with(" ".repeat(14))
   }
 
-  expect top_line(desk.press("\r")).starts_with(" / {long_search} ")
-  expect top_line(desk.press(escape)) == before
+  expect first_line(desk.press("\r")).starts_with(" / {long_search} ")
+  expect first_line(desk.press(escape)) == before
 }
 
 test "the offer to overwrite is whole in a narrow pane, and a click doesn't withdraw it" {
