@@ -3,7 +3,7 @@
 import random
 import server/scenarios { HostProcess }
 import ./keyboard { back_tab, backspace, click, ctrl_c, down, end, escape, left, right, up }
-import ./shots { expect_shot, finish, in_studio, press, start, write_shot }
+import ./studio { expect_shot, finish, in_studio, press, start, write_shot }
 
 const vein_shot = "include Popliteal vein (left) | exclude Tibial nerve (left)"
 
