@@ -51,3 +51,9 @@ pub fn report_after(keys: Str) -> Text {
 }
 
 pub fn first_line(screen: Str) -> Text { screen.cut('\n').0 }
+
+// Returns the words after `name` on its line, as far as the edge of its panel.
+pub fn beside(screen: Str, name: Str) -> Text {
+  (_, some(rest)) = screen.cut_text(name) else panic("{name} isn't in\n{screen}")
+  rest.replace("┃", "│").cut_text("│").0.words().list().join(" ")
+}

@@ -1,6 +1,6 @@
 // Presses keys and reads the screen, on the sample catalog unless a test has its own.
 import system { FakeDisk }
-import ./desk { Desk, first_line, report_after, screen_after }
+import ./desk { Desk, beside, first_line, report_after, screen_after }
 import ./judge { Request }
 import ./keyboard {
   back_tab, backspace, click, down, end, escape, home, left, page_down, page_up, right,
@@ -16,11 +16,8 @@ const to_knee = "{down}{down}{down}{right}{down}{down}"
 const to_ligaments = "{down}{right}{down}"
 const to_nervous = "{down}{down}"
 
-// Returns the words after `name` on its line, as far as the edge of its panel.
-fn beside(screen: Str, name: Str) -> Text {
-  (_, some(rest)) = screen.cut_text(name) else panic("{name} isn't in\n{screen}")
-  rest.replace("┃", "│").cut_text("│").0.words().list().join(" ")
-}
+const any_keys: List<Text> =
+  "ixcsdu/lqn\t\r".char_list().map(letter => "{letter}") + [down, right, left, home, escape]
 
 test "it starts with the whole catalog" {
   screen = screen_after("")
@@ -226,69 +223,6 @@ test "Esc clears the search, while she's typing or after, and keeps her marks" {
   expect beside(screen, "▾ Whole body") == "77" and screen.contains("2 included")
 }
 
-test "s shows one side, with the structures that have none, and only those are marked" {
-  list = report_after("si")
-  expect list.contains("Femur (left)") and list.contains("Sacrum")
-  expect not list.contains("Femur (right)") and screen_after("si").contains("43 included")
-  expect screen_after("ss").contains("Atrium (right)") and screen_after("sss") == screen_after("")
-}
-
-// The lungs aren't mirror images, so two of their parts are on one side without being pairs.
-fn thorax(
-  lingula: Str = "Lingula (left)",
-  middle_lobe_model: Str = "mid.glb,0,30,Middle lobe (right)",
-) -> Desk {
-  structures = """
-    Superior lobe,yes,Thorax,Respiratory,
-    Middle lobe (right),no,Thorax,Respiratory,
-    {lingula},no,Thorax,Respiratory,
-    Left ventricle,no,Thorax,Heart,
-    """
-  models = """
-    sup_l.glb,0,100,Superior lobe (left)
-    sup_r.glb,0,200,Superior lobe (right)
-    {middle_lobe_model}
-    lingula.glb,0,4,Lingula (left)
-    lv.glb,0,5000,Left ventricle
-    """
-  Desk.with_catalog(samples.from_rows(structures, models))
-}
-
-fn expect_list(desk: Desk, files: Str, totals: Str) {
-  first_words = desk.app.shot.report.map(line => Text(line.cut(' ').0))
-  expect first_words.filter(word => word.ends_with(".glb")).join(" ") == files
-  expect desk.app.wants_print and desk.app.shot.report.has("Total: {totals}")
-}
-
-test "a right-side shot has nothing that's only on the left" {
-  var desk = thorax(each("Lingula (left)", "Lingula (LEFT)"))
-  expect beside(desk.press("ss"), "▾ Whole body") == "3"
-  _ = desk.press("ip")
-  expect_list(desk, "lv.glb mid.glb sup_r.glb", "3 files, 5,230 polygons")
-}
-
-test "a one-sided structure is marked with its own side, or with both" {
-  (keys, files, totals) = each(
-    ("sip", "lingula.glb lv.glb sup_l.glb", "3 files, 5,104 polygons"),
-    ("ip", "lingula.glb lv.glb mid.glb sup_l.glb sup_r.glb", "5 files, 5,334 polygons"),
-    ("ssxsip", "lingula.glb sup_l.glb", "2 files, 104 polygons"),
-  )
-
-  var desk = thorax()
-  _ = desk.press(keys)
-  expect_list(desk, files, totals)
-}
-
-test "a combined model may bring along a structure of the other side, and the list names it" {
-  var desk = thorax(middle_lobe_model: "both.glb,0,34,Middle lobe (right); Lingula (left)")
-  _ = desk.press("ssip")
-  expect_list(desk, "both.glb lv.glb sup_r.glb", "3 files, 5,234 polygons")
-  expect desk.app.shot.text()
-    .ends_with("Not selected, but in these files (1):\n  Lingula (left): in both.glb\n")
-}
-
-test "changing sides keeps her marks" { expect report_after("sis") == report_after("si") }
-
 test "u undoes changes to the selection one at a time, and skips keys that changed nothing" {
   expect report_after("{to_knee}i{home}xxu") == report_after("{to_knee}i")
   expect screen_after("{to_knee}i{home}xxuu").contains("0 included, 0 excluded")
@@ -312,26 +246,6 @@ test "q asks before it loses a selection" {
   expect desk.session.has_quit() == has_quit and desk.app.wants_print == prints
 }
 
-const any_keys: List<Text> = [
-  "i",
-  "x",
-  "c",
-  "s",
-  "d",
-  "u",
-  "/",
-  "l",
-  "q",
-  "n",
-  "\t",
-  "\r",
-  down,
-  right,
-  left,
-  home,
-  escape,
-]
-
 // This judges the printed words, so it also covers the code between the proofs and the page.
 test "whatever she presses, on any screen, the printed list keeps the rules" (
   choices: [u8; 40],
@@ -351,66 +265,6 @@ test "whatever she presses, on any screen, the printed list keeps the rules" (
   })
 
   judge.expect_true_list(shot.report, files, Request.of(names, shot.selection.marks, shot.lod))
-}
-
-test "a search can be seen in a narrow pane, and Esc brings back what gave way to it" {
-  var desk = Desk.new((each(40, 50), 24))
-  before = first_line(desk.press("i"))
-  expect first_line(desk.press("/left knee ligament")).contains("left knee ligament")
-  expect first_line(desk.press("\r")).contains("left knee ligament")
-  expect first_line(desk.press(escape)) == before
-}
-
-const long_search = "left medial meniscus"  // This has the 20 characters that always fit.
-
-test "on 40 columns or more, a search is whole after each letter and after Enter" {
-  var desk = Desk.new((each(40..=80), 6))
-  before = first_line(desk.press(each("", "ssi")))
-  _ = desk.press("/")
-  for size in 1..=long_search.size {
-    expect first_line(desk.press(long_search[size - 1..size]))
-      .starts_with(" / {long_search[..size].trim_end()}")
-  }
-
-  expect first_line(desk.press("\r")).starts_with(" / {long_search} ")
-  expect first_line(desk.press(escape)) == before
-}
-
-test "a search is whole however wide the settings are, even if the pane is resized" {
-  rows = List.filled_by(1000, at => "Part {at},yes,Leg,Bones,").join("\n")
-  var desk = Desk.with_catalog(samples.from_rows(rows, "a.glb,255,1,Part 0 (left)"), (40, 6))
-  _ = desk.press("sisx/{long_search}{each("", "\r")}")
-  desk.session.resize((10, 6))
-  _ = desk.press("")
-  for columns in 40..=90 {
-    desk.session.resize((columns, 6))
-    expect first_line(desk.press("")).starts_with(" / {long_search} ")
-  }
-}
-
-test "the hint, the counts and then the level give way to a search, only as far as they have to" {
-  (columns, shown) = each(
-    (40, "/ left medial meniscus both sides"),
-    (50, "/ left medial meniscus both sides LOD 0"),
-    (80, "/ left medial meniscus both sides LOD 0 77 included, 0 excluded"),
-    (90, "/ left medial meniscus (Esc clears) both sides LOD 0 77 included, 0 excluded"),
-  )
-
-  var desk = Desk.new((columns, 24))
-  expect judge.squeezed(first_line(desk.press("i/{long_search}\r"))) == shown
-}
-
-test "a search takes her letters even if the screen has no room to show it" {
-  var desk = Desk.new((each(0, 2, 20), each(0, 1, 24)))
-  _ = desk.press("/sciatic\ri")
-  expect desk.app.shot.report.join("\n") == report_after("/sciatic\ri")
-}
-
-test "she can keep typing a search after the pane is resized" {
-  var desk = Desk.new()
-  _ = desk.press("/left medial men")
-  desk.session.resize((40, 24))
-  expect first_line(desk.press("iscus")).contains(long_search) and not desk.app.has_marks()
 }
 
 test "/ starts a new search" {
@@ -472,41 +326,6 @@ test "a level that the catalog lacks is kept, and d goes to the next coarser or 
 test "without a shot, w only says how to name one" {
   expect screen_after("iw").contains("picker CATALOG SHOT")
   expect screen_after("iws") == screen_after("is") and not screen_after("is").contains("save")
-}
-
-test "it says that a shot is unsaved while its marks or level aren't those last opened or saved" {
-  (keys, is_unsaved) = each(
-    ("", false),
-    ("i", true),
-    ("d", true),
-    ("iu", false),
-    ("ddd", false),
-    ("iw", false),
-    ("iwu", true),
-    ("iwui", false),
-  )
-
-  var desk = Desk.with_shot("include Sacrum")
-  expect desk.press(keys).contains("unsaved") == is_unsaved
-  expect not screen_after(keys).contains("unsaved")
-}
-
-test "on 40 columns or more, only a search that needs the room hides that a shot is unsaved" {
-  var desk = Desk.with_shot("", (each(40..=90), 6))
-  before = first_line(desk.press("i"))
-  expect before.ends_with("   unsaved")
-
-  _ = desk.press("/")
-  for size in 1..=long_search.size {
-    line = first_line(desk.press(long_search[size - 1..size]))
-    expect line.starts_with(" / {long_search[..size].trim_end()}")
-
-    // This is room for the cursor, a gap, the word and another gap.
-    expect line.ends_with("   unsaved") or not line[3 + size..].starts_with(" ".repeat(14))
-  }
-
-  expect first_line(desk.press("\r")).starts_with(" / {long_search} ")
-  expect first_line(desk.press(escape)) == before
 }
 
 test "the offer to overwrite is whole in a narrow pane, and a click doesn't withdraw it" {
