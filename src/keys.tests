@@ -9,7 +9,7 @@ import ./app { App }
 import ./desk { Desk }
 import ./judge { Request, squeezed }
 import ./keyboard
-import ./plain { Drawn, Part, Route }
+import ./plain { DrawnCatalog, Part, Route }
 import ./selection { Mark }
 import ./shot_file
 import ./twin { Key, Place, Twin }
@@ -42,7 +42,7 @@ fn bytes_of(key: Key) -> Text {
 }
 
 test "whatever she presses, on any catalog, the screen and the list are the twin's" (
-  drawn: Drawn,
+  drawn: DrawnCatalog,
   choices: [u8; 60],
 ) {
   set_time_limit(120s)
@@ -53,10 +53,10 @@ test "whatever she presses, on any catalog, the screen and the list are the twin
 test "in these evenly drawn sessions, the screen and the list are the twin's" {
   set_time_limit(120s)
   var rng = random.new(u64(each(0..50)))
-  play(Drawn.evenly(edit rng), List.filled_by(150, _ => u8(rng.below(keys.size))))
+  play(DrawnCatalog.evenly(edit rng), List.filled_by(150, _ => u8(rng.below(keys.size))))
 }
 
-fn play(drawn: Drawn, choices: [u8]) {
+fn play(drawn: DrawnCatalog, choices: [u8]) {
   (known, studio) = drawn.catalogs()
   var desk = Desk.with_app(App.new(studio), screen_size), model = Twin.new(known)
   expect_agreement(desk.frame_after(""), desk.app, model)
@@ -66,8 +66,8 @@ fn play(drawn: Drawn, choices: [u8]) {
 }
 
 test "on any shot, whatever she and others do, the screen and the file are the twin's" (
-  drawn: Drawn,
-  earlier: Drawn,
+  drawn: DrawnCatalog,
+  earlier: DrawnCatalog,
   lines: [u8; 8],
   choices: [u8; 40],
 ) {
@@ -78,7 +78,7 @@ test "on any shot, whatever she and others do, the screen and the file are the t
 test "on these evenly drawn shots, the screen and the file are the twin's" {
   set_time_limit(120s)
   var rng = random.new(u64(each(0..50)))
-  (drawn, earlier) = (Drawn.evenly(edit rng), Drawn.evenly(edit rng))
+  (drawn, earlier) = (DrawnCatalog.evenly(edit rng), DrawnCatalog.evenly(edit rng))
   choices = List.filled_by(80, _ => u8(rng.below(256)))
   play_shot(drawn, earlier, choices[..8], choices[8..])
 }
@@ -86,7 +86,7 @@ test "on these evenly drawn shots, the screen and the file are the twin's" {
 test "p does as the twin does after any four of her keys and others' changes to the file" {
   set_time_limit(120s)
   var rng = random.new(0)
-  (known, studio) = Drawn.evenly(edit rng).catalogs()
+  (known, studio) = DrawnCatalog.evenly(edit rng).catalogs()
   var model = Twin.new(known)
   model.open(each<Text?>(none, ""), none, [], [])
   put_on_disk(model)
@@ -107,7 +107,7 @@ test "p does as the twin does after any four of her keys and others' changes to 
 }
 
 // Opens a shot whose names are drawn from this catalog and an earlier one.
-fn play_shot(drawn: Drawn, earlier: Drawn, line_choices: [u8], choices: [u8]) {
+fn play_shot(drawn: DrawnCatalog, earlier: DrawnCatalog, line_choices: [u8], choices: [u8]) {
   (known, studio) = drawn.catalogs()
   var model = Twin.new(known)
   open_drawn_shot(edit model, known.parts + earlier.catalogs().0.parts, line_choices)

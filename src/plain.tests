@@ -33,7 +33,7 @@ const endings: List<(Text, Text)> = [
 ]
 
 // With seven files and at most eight structures, every set of files can be tried.
-pub data Drawn { rows: [DrawnRow; 4], files: [DrawnFile; 7] }
+pub data DrawnCatalog { rows: [DrawnRow; 4], files: [DrawnFile; 7] }
 
 // Each number chooses from a list. Choosing one place twice is the same as choosing it once.
 pub data DrawnRow { is_paired: Bool, ending: u8, synonym: u8, regions: [u8; 2], systems: [u8; 2] }
@@ -42,8 +42,8 @@ pub data DrawnRow { is_paired: Bool, ending: u8, synonym: u8, regions: [u8; 2], 
 pub data DrawnFile { first: u8, others: [u8?; 3], lod: u8, polygons: u16 }
 
 // Draws every choice evenly, where a test's own parameters lean toward 0.
-pub fn Drawn.evenly(edit rng: Rng) -> Drawn {
-  var drawn = Drawn { rows: [even_row(edit rng); 4], files: [even_file(edit rng); 7] }
+pub fn DrawnCatalog.evenly(edit rng: Rng) -> DrawnCatalog {
+  var drawn = DrawnCatalog { rows: [even_row(edit rng); 4], files: [even_file(edit rng); 7] }
   for edit row in drawn.rows[1..] { row = even_row(edit rng) }
   for edit file in drawn.files[1..] { file = even_file(edit rng) }
   drawn
@@ -75,7 +75,7 @@ fn maybe_byte(edit rng: Rng) -> u8? {
 fn byte(edit rng: Rng) -> u8 { u8(rng.below(256)) }
 
 // Returns the catalog twice: in plain names, and as the program reads it from CSV.
-pub fn Drawn.catalogs(self) -> (Plain, Catalog) {
+pub fn DrawnCatalog.catalogs(self) -> (Plain, Catalog) {
   var parts = List<Part>(), structure_rows = ""
   for at, row in @rows {
     (ending, own_side) = endings[row.ending % endings.size]

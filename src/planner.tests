@@ -82,9 +82,9 @@ test "asking for a file with something excluded, or with nothing included, chang
 // A small catalog's model, with a bit for each of six structures.
 type Contents = Int where 1 <= it < 64
 type Level = Int where 0 <= it <= 2
-data Drawn { contents: Contents, is_single: Bool, lod: Level, polygons: u8 }
+data DrawnModel { contents: Contents, is_single: Bool, lod: Level, polygons: u8 }
 
-fn Drawn.model(self) -> Model {
+fn DrawnModel.model(self) -> Model {
   var structures = List<Size>()
   for bit in 0..6 {
     if ((@contents >> bit) & 1) == 1 { structures.push(bit) }
@@ -111,7 +111,11 @@ fn faults(files: [Model], marks: [Mark], lod: Int) -> (Int, Int, Int, Int, Int)?
   (missing, extras, distance, files.size, files.sum(file => Int(file.polygons)))
 }
 
-test "no set of files is better than the plan" (drawn: [Drawn; 8], marks: [Mark; 6], lod: Level) {
+test "no set of files is better than the plan" (
+  drawn: [DrawnModel; 8],
+  marks: [Mark; 6],
+  lod: Level,
+) {
   models = drawn.map(each => each.model())
   var lists = List<List<Model>>()
   lists.push([])
@@ -124,7 +128,7 @@ test "no set of files is better than the plan" (drawn: [Drawn; 8], marks: [Mark;
 }
 
 test "a plan that's cut short still covers each structure that has a file of its own" (
-  drawn: [Drawn; 8],
+  drawn: [DrawnModel; 8],
   marks: [Mark; 6],
   steps: u8,
 ) {

@@ -1,5 +1,5 @@
 import ./judge { Request }
-import ./plain { Drawn }
+import ./plain { DrawnCatalog }
 import ./samples
 
 // Returns the report on a catalog whose structures are named A, B, C and so on.
@@ -109,7 +109,7 @@ test "it says so if the search was cut short" {
 }
 
 test "on any catalog, every line is true and the list is the best one" (
-  drawn: Drawn,
+  drawn: DrawnCatalog,
   choices: [u8; 8],
   level: u8,
   file_choices: [u8; 4],
