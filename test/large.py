@@ -2,15 +2,13 @@
 """Runs the built program, PROGRAM, on large catalogs, and checks the list that it prints to a file."""
 import collections
 import csv
-import fcntl
 import itertools
 import os
-import pty
 import random
-import struct
 import subprocess
-import termios
 import time
+
+from terminal import DOWN, Picker
 
 CUT_SHORT = "too many ways to try them all"
 
@@ -68,26 +66,9 @@ def write_catalog(folder, structures, contents, rng):
 
 
 def run_picker(arguments, keys):
-    """Types the keys once the screen is up, and returns what went to standard output."""
-    child, terminal = pty.fork()
-    if child == 0:
-        fcntl.ioctl(0, termios.TIOCSWINSZ, struct.pack("HHHH", 24, 80, 0, 0))
-        os.dup2(os.open("list.txt", os.O_WRONLY | os.O_CREAT | os.O_TRUNC, 0o644), 1)
-        os.execv(os.environ["PROGRAM"], ["picker", *arguments])
-
-    screen = b""
-    while b"Whole body" not in screen:
-        screen += os.read(terminal, 65536)
-    os.write(terminal, keys.encode())
-    try:
-        while os.read(terminal, 65536):
-            pass
-    except OSError:  # Linux reports the end of a terminal this way.
-        pass
-
-    assert os.waitpid(child, 0)[1] == 0
-    with open("list.txt") as printed:
-        return printed.read()
+    picker = Picker(*arguments)
+    picker.wait_for_screen()
+    return picker.finish(keys)
 
 
 def section(lines, title):
@@ -176,8 +157,8 @@ def main():
         models = write_catalog(folder, structures, singles + make_combined(structures, rng), rng)
         for keys, included, excluded in [
             ("ip", set(systems), set()),
-            ("i\t\x1b[Bxp", set(systems) - first_system, first_system),
-            ("i\t\x1b[Bcp", set(systems) - first_system, set()),
+            (f"i\t{DOWN}xp", set(systems) - first_system, first_system),
+            (f"i\t{DOWN}cp", set(systems) - first_system, set()),
         ]:
             started = time.monotonic()
             printed = run_picker([folder], keys)

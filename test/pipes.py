@@ -1,40 +1,13 @@
 #!/usr/bin/env python3
 """Presses p in the built program, PROGRAM, on shots that are pipes, which can't be read twice."""
-import fcntl
 import os
-import pty
 import signal
-import struct
-import termios
 from pathlib import Path
 
+from terminal import Picker
+
 SHOT = b"include Sacrum\n"
-TOTAL = b"Total: 1 file, 9 polygons"
-
-
-class Picker:
-    def __init__(self, shot):
-        self.child, self.terminal = pty.fork()
-        if self.child == 0:
-            fcntl.ioctl(0, termios.TIOCSWINSZ, struct.pack("HHHH", 24, 80, 0, 0))
-            os.dup2(os.open("list.txt", os.O_WRONLY | os.O_CREAT | os.O_TRUNC, 0o644), 1)
-            os.execv(os.environ["PROGRAM"], ["picker", "studio", shot])
-
-    def wait_for(self, text):
-        screen = b""
-        while text not in screen:
-            screen += os.read(self.terminal, 65536)
-
-    def finish(self, keys):
-        """Returns what it printed."""
-        os.write(self.terminal, keys)
-        try:
-            while os.read(self.terminal, 65536):
-                pass
-        except OSError:  # Linux reports the end of a terminal this way.
-            pass
-        assert os.waitpid(self.child, 0)[1] == 0
-        return Path("list.txt").read_bytes()
+TOTAL = "Total: 1 file, 9 polygons"
 
 
 def check_unnamed_pipe():
@@ -43,29 +16,29 @@ def check_unnamed_pipe():
     os.set_inheritable(reader, True)
     os.write(writer, SHOT)
     os.close(writer)
-    picker = Picker(f"/dev/fd/{reader}")
-    picker.wait_for(b"Whole body")
-    assert TOTAL in picker.finish(b"p")
+    picker = Picker("studio", f"/dev/fd/{reader}")
+    picker.wait_for_screen()
+    assert TOTAL in picker.finish("p")
 
 
 def check_named_pipe(shot, is_removed):
     os.mkfifo(shot)
-    picker = Picker(shot)
+    picker = Picker("studio", shot)
     Path(shot).write_bytes(SHOT)
-    picker.wait_for(b"Whole body")
+    picker.wait_for_screen()
     if is_removed:
         os.remove(shot)
-    assert TOTAL in picker.finish(b"p")
+    assert TOTAL in picker.finish("p")
     assert not os.path.isfile(shot)
 
 
 def check_file_replaced_by_pipe(shot):
     Path(shot).write_bytes(SHOT)
-    picker = Picker(shot)
-    picker.wait_for(b"Whole body")
+    picker = Picker("studio", shot)
+    picker.wait_for_screen()
     os.remove(shot)
     os.mkfifo(shot)
-    assert picker.finish(b"pq") == b""
+    assert picker.finish("pq") == ""
 
 
 def main():
