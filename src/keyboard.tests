@@ -17,6 +17,8 @@ pub const ctrl_c = "\x03"
 // Columns and rows count from 1.
 pub fn click(column: Int, row: Int) -> Text { "\x1b[<0;{column};{row}M\x1b[<0;{column};{row}m" }
 
+pub fn wheel_up(column: Int, row: Int) -> Text { "\x1b[<64;{column};{row}M" }
+
 pub fn wheel_down(column: Int, row: Int) -> Text { "\x1b[<65;{column};{row}M" }
 
 pub fn paste(text: Str) -> Text { "\x1b[200~{text}\x1b[201~" }

@@ -1,6 +1,7 @@
-// What p does about the shot's file, in the whole program.
+// What p prints, and what it does about the shot's file, in the whole program.
 import server/scenarios { read_file, write_file }
 import ./keyboard { down }
+import ./samples
 import ./studio {
   expect_refused, expect_shot, finish, in_studio, popliteal, press, printed, start, write_shot,
 }
@@ -8,6 +9,30 @@ import ./studio {
 const changed_message = "The shot's file has changed. Quit and reopen it."
 const appeared_message = "The shot's file has appeared. Quit and reopen it."
 const vein = "include Popliteal vein (left)"
+
+test "with no shot, p prints a left knee's ligaments and veins without its nerves" with scenarios {
+  in_studio(() => {
+    keys = "/left knee lig\ti/left knee vein\ti/nervous\txdp"
+    ligaments = [
+      "Anterior cruciate", "Posterior cruciate", "Tibial collateral", "Fibular collateral",
+      "Patellar",
+    ].map(name => "{name} ligament (left)")
+    expect finish(start("studio"), keys) == """
+      File                             LOD  Polygons  Contains
+      great_saphenous_vein_l_lod0.glb    0    14,400  Great saphenous vein (left)
+      knee_ligaments_l_lod1.glb          1     5,600  {ligaments.join("; ")}
+      Total: 2 files, 20,000 polygons
+
+      Missing (2):
+        Anterolateral ligament (left): no model
+        Popliteal vein (left): only in models with something excluded
+
+      Not at LOD 1 (1):
+        great_saphenous_vein_l_lod0.glb
+
+      """
+  })
+}
 
 test "p saves a new shot, and --print then prints the same list" with scenarios {
   in_studio(() => {
@@ -111,5 +136,30 @@ test "p says why if it can't save a deleted shot again, and prints once it can" 
     scenarios.set_disk_fault(:ok)
     expect finish(process, "p") == printed()
     expect_shot("lod 0 | {vein}")
+  })
+}
+
+test "a blank line is a change, and p prints once the first bytes are back" with scenarios {
+  in_studio(() => {
+    write_shot("include Femur (left)")
+    process = start()
+    write_shot("include Femur (left)\n")
+    expect_refused(process, "p", changed_message)
+
+    write_shot("include Femur (left)")
+    expect finish(process, "p").lines()[1].starts_with("femur_l_lod0.glb")
+    expect_shot("include Femur (left)")  // A save would have added the level.
+  })
+}
+
+test "p prints from the catalog as it was at the start" with scenarios {
+  in_studio(() => {
+    write_shot("include Femur (left)")
+    process = start()
+    write_file("studio/models.csv", samples.models_csv.replace("femur_l_lod0.glb", "femur_new.glb"))
+    for (list, file) in [(finish(process, "p"), "femur_l_lod0.glb"), (printed(), "femur_new.glb")] {
+      expect list.lines()[1].starts_with(file)
+      expect list.lines()[2] == "Total: 1 file, 48,200 polygons"
+    }
   })
 }

@@ -1,7 +1,9 @@
 // Saving a shot with w, and quitting without a save, in the whole program.
+import file_details
 import io
 import server/scenarios { read_file, write_file }
 import ./keyboard { ctrl_c, down }
+import ./samples
 import ./studio { expect_shot, finish, in_studio, popliteal, press, printed, start, write_shot }
 
 test "w writes each marked structure in the catalog's order and spelling" with scenarios {
@@ -111,5 +113,38 @@ test "if the shot's folder is gone, the picker stays open with her marks" with s
     }
 
     expect finish(process, ctrl_c, 130) == ""
+  })
+}
+
+test "a save follows a symbolic link, and leaves a hard link with the old text" with scenarios {
+  in_studio(() => {
+    write_file("a.shot", "include Femur (left)\n")
+    scenarios.main_host().run_function(() => {
+      file_details.make_symlink("a.shot", "link.shot") catch e { panic("{e}") }
+      file_details.make_hard_link("a.shot", "hard.shot") catch e { panic("{e}") }
+    })
+
+    list = finish(start("studio link.shot"), "dp")
+    expect list.lines()[1].starts_with("femur_l_lod1.glb")
+    expect list.lines()[2] == "Total: 1 file, 12,050 polygons"
+    expect read_file("a.shot") == "lod 1\ninclude Femur (left)\n"
+    expect read_file("hard.shot") == "include Femur (left)\n"
+    scenarios.main_host().run_function(() => {
+      target = file_details.link_target("link.shot") catch e { panic("{e}") }
+      expect target == "a.shot".bytes
+    })
+  })
+}
+
+test "an exclusion without a side is saved only for the sides that exist" with scenarios {
+  in_studio(() => {
+    with_left = samples.structures_csv + "Plantaris (left),no,Leg,Muscular,\n"
+    write_file("studio/structures.csv", with_left)
+    write_shot("exclude Plantaris")
+    _ = finish(start(), "wq")
+    expect_shot("lod 0 | exclude Plantaris (left)")
+
+    write_file("studio/structures.csv", with_left + "Plantaris (right),no,Leg,Muscular,\n")
+    expect press(start(), "").lines()[0].contains("0 included, 1 excluded")
   })
 }

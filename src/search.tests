@@ -228,6 +228,17 @@ test "a vowel sign has to match, but an Arabic vowel point doesn't" {
   expect found(each("टना", "घटना"), spellings()).is_empty()
 }
 
+test "a Roman numeral finds those that it begins, and a nukta has to match" {
+  studio = samples.from_rows(
+    "Facial nerve,no,Body,Parts,CN Ⅶ\nAuditory nerve,no,Body,Parts,CN Ⅷ\nLung,no,Body,Parts,फेफड़ा",
+    "",
+  )
+
+  expect found("Ⅶ", studio) == ["Facial nerve", "Auditory nerve"]
+  expect found("Ⅷ", studio) == ["Auditory nerve"]
+  expect found("फेफड़ा", studio) == ["Lung"] and found("फेफडा", studio).is_empty()
+}
+
 fn marks_of(script: Str) -> List<Char> {
   marks = Set.of(chars_with("Mark"))
   chars_with(script).filter(char => marks.has(char))

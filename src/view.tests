@@ -196,6 +196,15 @@ test "after a click or a page key, i marks the row that she moved to" {
   expect screen_after("{keys}i").contains("Included {marked}.")
 }
 
+test "the wheel moves in the panel that's under the pointer, and i marks that row" {
+  (keys, marked) = each(
+    ("\t\t{keyboard.wheel_down(40, 5).repeat(3)}{keyboard.wheel_up(40, 5)}", "Brain"),
+    (keyboard.wheel_down(10, 5), "3 structures"),
+  )
+
+  expect screen_after("{keys}i").contains("Included {marked}.")
+}
+
 test "a click doesn't reach the panels behind the question about quitting" {
   expect screen_after("\t\tiq{click(10, 5)}xn") == screen_after("\t\tiqn")
 }

@@ -32,6 +32,16 @@ def check_named_pipe(shot, is_removed):
     assert not os.path.isfile(shot)
 
 
+def check_pipe_is_never_saved(shot):
+    """ShotFile.save relies on this: whatever it has saved is a file."""
+    os.mkfifo(shot)
+    picker = Picker("studio", shot)
+    Path(shot).write_bytes(SHOT)
+    picker.wait_for_screen()
+    assert picker.finish("cwwpqy") == ""
+    assert Path(shot).is_fifo()
+
+
 def check_file_replaced_by_pipe(shot):
     Path(shot).write_bytes(SHOT)
     picker = Picker("studio", shot)
@@ -49,6 +59,7 @@ def main():
     check_unnamed_pipe()
     check_named_pipe("kept.shot", is_removed=False)
     check_named_pipe("removed.shot", is_removed=True)
+    check_pipe_is_never_saved("unsaved.shot")
     check_file_replaced_by_pipe("replaced.shot")
 
 
