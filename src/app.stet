@@ -5,7 +5,7 @@ import ./assets
 import ./browser { Browser }
 import ./catalog { Catalog, Lod, Model }
 import ./naming
-import ./picks { Pick, Picks }
+import ./shot_lines { MarkLine, ShotLines }
 import ./planner { Plan }
 import ./report
 import ./selection { Mark, Selection }
@@ -17,9 +17,9 @@ pub type Shot {
   pub readonly studio: Frozen<Catalog>,
   pub readonly selection: Selection,
   // The names in the shot's file that the catalog doesn't have.
-  pub readonly unknown: Frozen<List<Pick>>,
+  pub readonly unknown: Frozen<List<MarkLine>>,
   // The model files that it asks for, each once and in its order, whether or not they can be used.
-  pub readonly asked: Frozen<List<Text>>,
+  pub readonly use_lines: Frozen<List<Text>>,
   pub readonly lod: Lod,
   pub readonly plan: Plan,
   pub readonly report: List<Text>,
@@ -29,18 +29,18 @@ pub type Shot {
     @studio.models,
     @selection.marks,
     @lod,
-    asked: @studio.find_models(@asked.value),
+    models_to_use: @studio.find_models(@use_lines.value),
   )
   claim @report
-    == report.lines(@studio.value, @selection.marks, @unknown.value, @asked.value, @lod, @plan)
+    == report.lines(@studio.value, @selection.marks, @unknown.value, @use_lines.value, @lod, @plan)
   claim @plan.assets.keeps_rules(@studio.models, @selection.marks)
-  claim grants(@plan.assets.files, @asked.value, @studio.models, @selection.marks)
-  claim every pick in @unknown.value { naming.is_unknown(pick.name, @studio.value) }
+  claim grants(@plan.assets.files, @use_lines.value, @studio.models, @selection.marks)
+  claim every line in @unknown.value { naming.is_unknown(line.name, @studio.value) }
 
 // Whether she gets each file that she asked for by name, unless rule 1, 2 or 5 forbids it. Only one
 // that she asked for earlier can take its place.
-spec fn grants(files: [Size], asked: [Text], models: [Model], marks: [Mark]) -> Bool {
-  every line, name in asked {
+spec fn grants(files: [Size], use_lines: [Text], models: [Model], marks: [Mark]) -> Bool {
+  every line, name in use_lines {
     every file, model in models {
       model.file != name
         or files.has(file)
@@ -48,7 +48,7 @@ spec fn grants(files: [Size], asked: [Text], models: [Model], marks: [Mark]) -> 
         or not assets.has_mark(model, marks, :included)
         or any other, rival in models {
           files.has(other)
-            and asked[..line].has(rival.file)
+            and use_lines[..line].has(rival.file)
             and assets.share_structure(model, rival)
         }
     }
@@ -58,45 +58,50 @@ spec fn grants(files: [Size], asked: [Text], models: [Model], marks: [Mark]) -> 
 fn Shot.new(
   take studio: Frozen<Catalog>,
   take selection: Selection,
-  take unknown: Frozen<List<Pick>>,
-  take asked: Frozen<List<Text>>,
+  take unknown: Frozen<List<MarkLine>>,
+  take use_lines: Frozen<List<Text>>,
   lod: Lod,
 ) -> Shot {
-  proved require every pick in unknown.value { naming.is_unknown(pick.name, studio.value) }
+  proved require every line in unknown.value { naming.is_unknown(line.name, studio.value) }
 
-  plan = planner.plan(studio.models, selection.marks, lod, asked: studio.find_models(asked.value))
-  lines = report.lines(studio.value, selection.marks, unknown.value, asked.value, lod, plan)
-  Shot { studio, selection, unknown, asked, lod, plan, report: lines }
+  plan = planner.plan(
+    studio.models,
+    selection.marks,
+    lod,
+    models_to_use: studio.find_models(use_lines.value),
+  )
+  lines = report.lines(studio.value, selection.marks, unknown.value, use_lines.value, lod, plan)
+  Shot { studio, selection, unknown, use_lines, lod, plan, report: lines }
 }
 
-fn Shot.open(take studio: Catalog, opened: Picks) -> Shot {
+fn Shot.open(take studio: Catalog, opened: ShotLines) -> Shot {
   // A catalog with no models has no levels, and then any will do.
   lod = opened.lod else studio.lods().first() else 0
-  selection = naming.to_selection(studio, opened.named)
-  unknown = naming.unknown(studio, opened.named)
-  asked = Set.of(opened.asked).keys()
-  Shot.new(Frozen.of(studio), selection, Frozen.of(unknown), Frozen.of(asked), lod)
+  selection = naming.to_selection(studio, opened.mark_lines)
+  unknown = naming.unknown(studio, opened.mark_lines)
+  use_lines = Set.of(opened.use_lines).keys()
+  Shot.new(Frozen.of(studio), selection, Frozen.of(unknown), Frozen.of(use_lines), lod)
 }
 
 // Returns what a save writes.
-pub fn Shot.to_picks(self) -> Picks {
+pub fn Shot.to_lines(self) -> ShotLines {
   // Rules 9 and 11: these names give the same marks and level again, and no unknown one is dropped.
   claim result.lod == @lod
   claim every id, mark in @selection.marks {
     if id < @studio.structures.size {
-      naming.named_mark(@studio.structures[id], result.named) == mark
+      naming.named_mark(@studio.structures[id], result.mark_lines) == mark
     }
   }
 
-  claim result.named.last_items(@unknown.value.size) == @unknown.value
-  claim result.asked == @asked.value  // Rule 11.
+  claim result.mark_lines.last_items(@unknown.value.size) == @unknown.value
+  claim result.use_lines == @use_lines.value  // Rule 11.
 
-  named = naming.from_marks(@studio.value, @selection.marks) + @unknown.value
-  Picks { lod: @lod, asked: @asked.value, named }
+  mark_lines = naming.from_marks(@studio.value, @selection.marks) + @unknown.value
+  ShotLines { lod: @lod, use_lines: @use_lines.value, mark_lines }
 }
 
 pub fn Shot.missing_count(self) -> Int {
-  @plan.assets.missing.size + @unknown.value.count(pick => not pick.is_excluded)
+  @plan.assets.missing.size + @unknown.value.count(line => not line.is_excluded)
 }
 
 // Returns the list as it's printed.
@@ -135,7 +140,7 @@ pub type App {
 
   // No key changes the unknown names, or the files that she asked for.
   claim every method { @shot.unknown.value == old @shot.unknown.value }
-  claim every method { @shot.asked.value == old @shot.asked.value }
+  claim every method { @shot.use_lines.value == old @shot.use_lines.value }
 
   // Only a save changes what counts as saved.
   claim every method except [save, prepare_to_print] { identical(@saved, old @saved) }
@@ -155,10 +160,10 @@ spec fn App.can_return_to(self, earlier: App) -> Bool {
     and @history[earlier.history.size].value == earlier.shot.selection
 }
 
-pub fn App.new(take studio: Catalog, opened: Picks = Picks {}) -> App {
+pub fn App.new(take studio: Catalog, opened: ShotLines = ShotLines {}) -> App {
   claim identical(result.shot.studio.value, studio)
   claim result.shot.selection.marks.size == studio.structures.size
-  claim if opened.named.is_empty() {
+  claim if opened.mark_lines.is_empty() {
     every mark in result.shot.selection.marks { mark is :unmarked }
   }
 
@@ -166,25 +171,28 @@ pub fn App.new(take studio: Catalog, opened: Picks = Picks {}) -> App {
 
   // Rule 10: each name marks what it stands for, or else is kept.
   claim every id, structure in studio.structures {
-    result.mark_of(id) == naming.named_mark(structure, opened.named)
+    result.mark_of(id) == naming.named_mark(structure, opened.mark_lines)
   }
 
-  claim every pick in opened.named {
-    if naming.is_unknown(pick.name, studio) { naming.is_kept(pick, result.shot.unknown.value) }
+  claim every line in opened.mark_lines {
+    if naming.is_unknown(line.name, studio) { naming.is_kept(line, result.shot.unknown.value) }
   }
 
   // Whatever the other lines say, no file has a structure that one of them excludes.
-  claim every pick in opened.named {
+  claim every line in opened.mark_lines {
     every file in result.shot.plan.assets.files {
       every id in studio.models[file].structures {
-        not (pick.is_excluded and studio.structures[id].is_called(pick.name))
+        not (line.is_excluded and studio.structures[id].is_called(line.name))
       }
     }
   }
 
   // Rule 11: it keeps each `use` line, once, and adds none.
-  claim every file: Text { result.shot.asked.value.has(file) == opened.asked.has(file) }
-  claim result.shot.asked.value.all_distinct(file => file)
+  claim every file: Text {
+    result.shot.use_lines.value.has(file) == opened.use_lines.has(file)
+  }
+
+  claim result.shot.use_lines.value.all_distinct(file => file)
 
   // It starts at the shot's level, or else at the finest that the catalog has.
   claim if opened.lod is some(lod) {
@@ -222,7 +230,7 @@ pub fn App.save(edit self, overwrites: Bool) {
 
   // It writes the current shot, which counts as saved only if that succeeded.
   claim before ShotFile.save(_, written, is_forced) {
-    written == (old self).shot.to_picks() and is_forced == overwrites
+    written == (old self).shot.to_lines() and is_forced == overwrites
   }
 
   claim if ShotFile.save returned _ {
@@ -236,7 +244,7 @@ pub fn App.save(edit self, overwrites: Bool) {
     return
   }
 
-  file.save(@shot.to_picks(), overwrites) catch e {
+  file.save(@shot.to_lines(), overwrites) catch e {
     @file_failure = match e {
       Conflict(conflict) => :conflict(conflict)
       io.Error(error) => :unwritable(error)
@@ -388,7 +396,7 @@ fn App.change_selection(edit self, take next: Selection) {
 }
 
 fn App.change_shot(edit self, take selection: Selection, lod: Lod) {
-  @shot = Frozen.of(Shot.new(@shot.studio, selection, @shot.unknown, @shot.asked, lod))
+  @shot = Frozen.of(Shot.new(@shot.studio, selection, @shot.unknown, @shot.use_lines, lod))
 }
 
 table past_tense(mark: Mark) -> Str {

@@ -4,14 +4,14 @@ import ./plain { File }
 import ./selection { Mark }
 
 // What she asked for, by name. `structures` is the whole catalog's, in order, and `unknown` has
-// the names that aren't among them. `asked` has the files on her `use` lines, each once.
+// the names that aren't among them. `use_lines` has the files on her `use` lines, each once.
 pub data Request {
   structures: List<Text>,
   included: Set<Text>,
   excluded: Set<Text>,
   lod: Int,
   unknown: List<(Mark, Text)> = [],
-  asked: List<Text> = [],
+  use_lines: List<Text> = [],
 }
 
 pub fn Request.of(structures: [Text], marks: [Mark], lod: Int) -> Request {
@@ -93,7 +93,7 @@ fn is_in(name: Str, files: [File]) -> Bool {
 // Returns the files that she asked for, but for those that rules 1, 2 and 5 keep out.
 fn Request.granted(self, files: [File]) -> List<File> {
   var granted = List<File>()
-  for name in @asked {
+  for name in @use_lines {
     if @objection(name, files, granted) is none {
       granted += files.filter(file => file.name == name)
     }
@@ -111,7 +111,7 @@ fn Request.objection(self, name: Str, files: [File], granted: [File]) -> Text? {
 }
 
 fn Request.unused_lines(self, chosen: [File], files: [File]) -> List<Text> {
-  @asked.filter(name => chosen.all(file => file.name != name)).map(name => {
+  @use_lines.filter(name => chosen.all(file => file.name != name)).map(name => {
     "{name}: {@objection(name, files, @granted(files)) else panic("it should have been used")}"
   })
 }

@@ -228,7 +228,7 @@ fn expect_agreement(frame: tui.Frame, app: App, model: Twin) {
 
   var request = Request.of(parts.map(part => part.name), marks, model.lod)
   request.unknown = model.unknown
-  request.asked = model.asked
+  request.use_lines = model.use_lines
   judge.expect_true_list(app.shot.report, model.known.files, request)
   judge.expect_best_list(app.shot.report, model.known.files, request)
 

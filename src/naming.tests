@@ -1,4 +1,4 @@
-import ./picks { Picks }
+import ./shot_lines { ShotLines }
 import ./samples
 
 const structures = """
@@ -12,12 +12,14 @@ const structures = """
 // Returns the lines for the marked structures, and those for the unknown names.
 fn resolved(lines: Str) -> (Text, Text) {
   studio = samples.from_rows(structures, "")
-  named = picks.parse("a.shot", lines.replace(" | ", "\n")).named
-  marks = to_selection(studio, named).marks
-  (on_one_line(from_marks(studio, marks)), on_one_line(unknown(studio, named)))
+  mark_lines = shot_lines.parse("a.shot", lines.replace(" | ", "\n")).mark_lines
+  marks = to_selection(studio, mark_lines).marks
+  (on_one_line(from_marks(studio, marks)), on_one_line(unknown(studio, mark_lines)))
 }
 
-fn on_one_line(named: [Pick]) -> Text { Picks { named }.text().lines().join(" | ") }
+fn on_one_line(mark_lines: [MarkLine]) -> Text {
+  ShotLines { mark_lines }.text().lines().join(" | ")
+}
 
 test "names are compared as in the catalog, and come back in its order and spelling" {
   expect resolved("exclude patella   (RIGHT) | include SAC\u{200b}RUM | include sacrum")

@@ -11,18 +11,19 @@ const max_search_steps = 20_000_000
 // `is_best` is false if the search was cut short, so that a better list may exist.
 pub data Plan { assets: AssetList, is_best: Bool }
 
-// The models that she `asked` for come first, in order, and the best others go around them.
+// `models_to_use` are those on the shot's `use` lines. They come first, in order, and the best
+// others go around them.
 pub fn plan(
   models: [Model],
   marks: [Mark],
   lod: Lod,
   max_steps: Int = max_search_steps,
-  asked: [Size] = [],
+  models_to_use: [Size] = [],
 ) -> Plan {
   claim result.assets.keeps_rules(models, marks)
-  claim assets.takes_in_order(result.assets.files, asked, models, marks)
+  claim assets.takes_in_order(result.assets.files, models_to_use, models, marks)
 
-  versions = best_versions(models, marks, lod, assets.covered_by(models, marks, asked))
+  versions = best_versions(models, marks, lod, assets.covered_by(models, marks, models_to_use))
   var singles = List<Size>(), combined = List<Candidate>()
   for structures, version in versions {
     if structures.size == 1 {
@@ -42,7 +43,7 @@ pub fn plan(
   // A search that's cut short may leave room for more of the combined models.
   runners_up = combined.map(candidate => candidate.model)
   packed = packing.pack(combined, marks.size, max_steps)
-  proposed = asked + packed.models + runners_up + singles
+  proposed = models_to_use + packed.models + runners_up + singles
   Plan { assets: assets.assemble(models, marks, proposed), is_best: packed.is_best }
 }
 

@@ -4,14 +4,19 @@ import ./samples
 const knee_bones: List<Text> = ["Femur (left)", "Patella (left)", "Tibia (left)", "Fibula (left)"]
 
 // Returns the sample catalog's files for a selection, and then the structures that are missing.
-fn picked(included: [Text], excluded: [Text] = [], lod: Lod = 0, asked: [Text] = []) -> List<Text> {
+fn picked(
+  included: [Text],
+  excluded: [Text] = [],
+  lod: Lod = 0,
+  use_lines: [Text] = [],
+) -> List<Text> {
   studio = samples.studio()
   marks = studio.structures.map(structure => {
     if included.has(structure.name) { return Mark.included }
     if excluded.has(structure.name) { Mark.excluded } else { Mark.unmarked }
   })
 
-  list = plan(studio.models, marks, lod, asked: studio.find_models(asked)).assets
+  list = plan(studio.models, marks, lod, models_to_use: studio.find_models(use_lines)).assets
   list.files.map(file => studio.models[file].file).sorted()
     + list.missing.map(id => "missing {studio.structures[id].name}")
 }
@@ -51,7 +56,7 @@ test "the best combined model that fits goes around a file that she asks for" {
     "Patellar ligament (left)",
   ]
   expect picked(cruciates + others) == ["knee_ligaments_l_lod0.glb"]
-  expect picked(cruciates + others, asked: ["patellar_ligament_l_lod0.glb"]) == [
+  expect picked(cruciates + others, use_lines: ["patellar_ligament_l_lod0.glb"]) == [
     "cruciates_l_lod0.glb",
     "fibular_collateral_ligament_l_lod0.glb",
     "patellar_ligament_l_lod0.glb",
@@ -61,21 +66,21 @@ test "the best combined model that fits goes around a file that she asks for" {
 
 test "a file that she asks for stays, even if that leaves something missing" {
   vessels: List<Text> = ["Popliteal artery (left)", "Popliteal vein (left)"]
-  expect picked(vessels, asked: ["popliteal_artery_l_lod1.glb"])
+  expect picked(vessels, use_lines: ["popliteal_artery_l_lod1.glb"])
     == ["popliteal_artery_l_lod1.glb", "missing Popliteal vein (left)"]
 }
 
 test "the earlier of two files that overlap stays at any level, and the later keeps nothing out" {
-  asked: List<Text> = ["femur_l_lod2.glb", "knee_bones_l_lod0.glb", "patella_l_lod1.glb"]
+  use_lines: List<Text> = ["femur_l_lod2.glb", "knee_bones_l_lod0.glb", "patella_l_lod1.glb"]
   lod = Lod(each(0..3))
-  expect picked(knee_bones[..2], [], lod, asked) == ["femur_l_lod2.glb", "patella_l_lod1.glb"]
-  expect picked(knee_bones[..2], [], lod, asked[1..]) == ["knee_bones_l_lod0.glb"]
+  expect picked(knee_bones[..2], [], lod, use_lines) == ["femur_l_lod2.glb", "patella_l_lod1.glb"]
+  expect picked(knee_bones[..2], [], lod, use_lines[1..]) == ["knee_bones_l_lod0.glb"]
 }
 
 test "asking for a file with something excluded, or with nothing included, changes nothing" {
-  expect picked(["Femur (left)"], ["Tibia (left)"], asked: ["knee_bones_l_lod0.glb"])
+  expect picked(["Femur (left)"], ["Tibia (left)"], use_lines: ["knee_bones_l_lod0.glb"])
     == ["femur_l_lod0.glb"]
-  expect picked(["Popliteal vein (left)"], asked: ["popliteal_artery_l_lod0.glb"])
+  expect picked(["Popliteal vein (left)"], use_lines: ["popliteal_artery_l_lod0.glb"])
     == ["popliteal_bundle_l_lod0.glb"]
 }
 

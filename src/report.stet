@@ -2,7 +2,7 @@
 import unicode
 import ./assets
 import ./catalog { Catalog, Lod, Model }
-import ./picks { Pick }
+import ./shot_lines { MarkLine }
 import ./planner { Plan }
 import ./selection { Mark }
 
@@ -23,12 +23,13 @@ table Obstacle | explanation: Str {
 
 data Unused { file: Text, obstacle: Obstacle }
 
-// `unknown` has the shot's names that the catalog doesn't have, and `asked` has its `use` lines.
+// `unknown` has the shot's names that the catalog doesn't have, and `use_lines` has its `use`
+// lines.
 pub fn lines(
   studio: Catalog,
   marks: [Mark],
-  unknown: [Pick],
-  asked: [Text],
+  unknown: [MarkLine],
+  use_lines: [Text],
   lod: Lod,
   plan: Plan,
 ) -> List<Text> {
@@ -37,17 +38,17 @@ pub fn lines(
   out.push("Total: {totals(plan)}")
 
   var missing = missing_lines(studio, marks, plan.assets.missing), excluded = List<Text>()
-  for pick in unknown {
-    if pick.is_excluded {
-      excluded.push(pick.name)
+  for line in unknown {
+    if line.is_excluded {
+      excluded.push(line.name)
     } else {
-      missing.push("{pick.name}: not in the catalog")
+      missing.push("{line.name}: not in the catalog")
     }
   }
 
   add_section(edit out, "Missing", missing)
   add_section(edit out, "Excluded, but not in the catalog", excluded)
-  add_section(edit out, "Asked for, but not used", unused_lines(studio, marks, asked, files))
+  add_section(edit out, "Asked for, but not used", unused_lines(studio, marks, use_lines, files))
   add_section(edit out, "Not selected, but in these files", extra_lines(studio, marks, files))
   add_section(
     edit out,
@@ -127,23 +128,24 @@ fn find_gaps(models: [Model], marks: [Mark]) -> List<Gap> {
   gaps
 }
 
-fn unused_lines(studio: Catalog, marks: [Mark], asked: [Text], files: [Size]) -> List<Text> {
-  find_unused(studio, marks, asked, files).map(each => "{each.file}: {each.obstacle.explanation}")
+fn unused_lines(studio: Catalog, marks: [Mark], use_lines: [Text], files: [Size]) -> List<Text> {
+  find_unused(studio, marks, use_lines, files)
+    .map(each => "{each.file}: {each.obstacle.explanation}")
 }
 
-fn find_unused(studio: Catalog, marks: [Mark], asked: [Text], files: [Size]) -> List<Unused> {
+fn find_unused(studio: Catalog, marks: [Mark], use_lines: [Text], files: [Size]) -> List<Unused> {
   // Rule 13: each file that she asked for is either on the list or here, and never both.
-  claim every name in asked {
+  claim every name in use_lines {
     (any each in result { each.file == name })
       != (any file in files { studio.models[file].file == name })
   }
 
   claim every each in result {
-    asked.has(each.file) and each.obstacle == find_obstacle(studio, marks, each.file)
+    use_lines.has(each.file) and each.obstacle == find_obstacle(studio, marks, each.file)
   }
 
   listed = Set.of(files.map(file => studio.models[file].file))
-  asked
+  use_lines
     .filter(file => not listed.has(file))
     .map(file => Unused { file, obstacle: find_obstacle(studio, marks, file) })
 }

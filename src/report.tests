@@ -6,14 +6,14 @@ import ./samples
 fn printed(
   models: Str,
   marks: [Mark],
-  unknown: [Pick] = [],
+  unknown: [MarkLine] = [],
   max_steps: Int = 1000,
-  asked: [Text] = [],
+  use_lines: [Text] = [],
 ) -> Text {
   structures = "ABCDEF".char_list()[..marks.size].map(name => "{name},no,Leg,Bones,").join("\n")
   studio = samples.from_rows(structures, models)
-  plan = planner.plan(studio.models, marks, 0, max_steps, studio.find_models(asked))
-  lines(studio, marks, unknown, asked, 0, plan).join("\n")
+  plan = planner.plan(studio.models, marks, 0, max_steps, studio.find_models(use_lines))
+  lines(studio, marks, unknown, use_lines, 0, plan).join("\n")
 }
 
 test "the files are in order of name, with a total and all that she should know about them" {
@@ -49,7 +49,7 @@ test "a missing structure that has models says why they can't be used" {
 }
 
 test "unknown names come last among the missing, or in the next section if they're excluded" {
-  unknown = picks.parse("a.shot", "include Z\nexclude Y\ninclude X\nexclude W").named
+  unknown = shot_lines.parse("a.shot", "include Z\nexclude Y\ninclude X\nexclude W").mark_lines
   expect printed("ab.glb,1,5,A;B", [:included, :unmarked, :included], unknown) == """
     File    LOD  Polygons  Contains
     ab.glb    1         5  A; B
@@ -74,9 +74,14 @@ test "unknown names come last among the missing, or in the next section if they'
 
 test "the files that she asks for and doesn't get are listed in her order, each with its reason" {
   models = "ab.glb,0,1,A;B\nbc.glb,0,2,B;C\ncd.glb,0,3,C;D\nb.glb,0,4,B\nd.glb,0,5,D"
-  asked: List<Text> = ["d.glb", "cd.glb", "b.glb", "AB.glb", "ab.glb", "bc.glb"]
-  unknown = [Pick { name: "Z", is_excluded: true }]
-  expect printed(models, [:included, :unmarked, :included, :excluded], unknown, asked: asked) == """
+  use_lines: List<Text> = ["d.glb", "cd.glb", "b.glb", "AB.glb", "ab.glb", "bc.glb"]
+  unknown = [MarkLine { name: "Z", is_excluded: true }]
+  expect printed(
+    models,
+    [:included, :unmarked, :included, :excluded],
+    unknown,
+    use_lines: use_lines,
+  ) == """
     File    LOD  Polygons  Contains
     ab.glb    0         1  A; B
     Total: 1 file, 1 polygon
@@ -123,9 +128,11 @@ test "on any catalog, every line is true and the list is the best one" (
   var request = Request.of(known.parts.map(part => part.name), marks, lod)
 
   for line_count in 0..=file_choices.size {
-    request.asked = Set.of(file_choices[..line_count].map(choice => plain.file_name(choice))).keys()
-    plan = planner.plan(studio.models, marks, lod, asked: studio.find_models(request.asked))
-    list = lines(studio, marks, [], request.asked, lod, plan)
+    request.use_lines =
+      Set.of(file_choices[..line_count].map(choice => plain.file_name(choice))).keys()
+    plan =
+      planner.plan(studio.models, marks, lod, models_to_use: studio.find_models(request.use_lines))
+    list = lines(studio, marks, [], request.use_lines, lod, plan)
     judge.expect_true_list(list, known.files, request)
     judge.expect_best_list(list, known.files, request)
   }

@@ -1,6 +1,6 @@
 // The file that a shot is kept in, which other people may change at any time.
 import io
-import ./picks { Picks }
+import ./shot_lines { ShotLines }
 
 // The screen is frozen during a save, so it can't wait forever for another picker's to finish.
 const max_wait = 5s
@@ -30,9 +30,9 @@ pub fn open_existing(path: Path) -> ShotFile {
 fn is_stream(path: Path) -> Bool { io.stat(path)?.kind is some(:pipe | :socket | :char_device) }
 
 // A file that doesn't exist yet has no names and no level.
-pub fn ShotFile.parse(self) -> Picks {
-  contents = @seen else return Picks {}
-  picks.parse(@path.display(), contents.value)
+pub fn ShotFile.parse(self) -> ShotLines {
+  contents = @seen else return ShotLines {}
+  shot_lines.parse(@path.display(), contents.value)
 }
 
 // Says what has happened to the file since it was opened or last saved here.
@@ -64,7 +64,7 @@ pub fn ShotFile.status(self) -> Status {
 }
 
 // Replaces the whole file, or else fails. With `overwrites`, it replaces someone else's work too.
-pub fn ShotFile.save(edit self, saved: Picks, overwrites: Bool) {
+pub fn ShotFile.save(edit self, saved: ShotLines, overwrites: Bool) {
   contents = saved.text().into_bytes()
   is_still_stream = @was_stream and is_stream(@path)
   io.update(@path, wait: max_wait, found => {

@@ -43,7 +43,7 @@ pub data Twin {
   caret: Int? = none,
   saved: SavedShot? = none,
   unknown: List<(Mark, Text)> = [],
-  asked: List<Text> = [],
+  use_lines: List<Text> = [],
   // Whether the last key was refused a save.
   is_warned: Bool = false,
   // If the last key told her to reopen the shot, this is "changed" or "appeared".
@@ -65,7 +65,7 @@ pub fn Twin.new(known: Plain) -> Twin {
 // `text` is the file, which has this level and these lines, and asks for these model files.
 pub fn Twin.open(edit self, text: Text?, lod: Int?, lines: [(Mark, Text)], files: [Text]) {
   @lod = lod else @lod
-  for file in files { @asked.push_unique(file) }
+  for file in files { @use_lines.push_unique(file) }
   for part in @known.parts {
     @marks[part.name] = strongest(lines.filter(line => stands_for(line.1, part)))
   }
@@ -100,7 +100,7 @@ fn Twin.save(edit self, overwrites: Bool) {
   if @is_warned { return }
 
   var text = "lod {@lod}\n"
-  for file in @asked { text.add("use {file}\n") }
+  for file in @use_lines { text.add("use {file}\n") }
   for (mark, name) in @known.parts.map(part => (@mark_of(part), part.name)) + @unknown {
     if mark is :included { text.add("include {name}\n") }
     if mark is :excluded { text.add("exclude {name}\n") }

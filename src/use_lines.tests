@@ -10,11 +10,11 @@ test "w writes each use line once, after the level, whatever she has pressed" wi
   in_studio(() => {
     write_shot(rigged)
     process = start()
-    asked = "use knee rig v2.glb | use Femur_l_lod1.glb"
+    use_lines = "use knee rig v2.glb | use Femur_l_lod1.glb"
     _ = press(process, "w")
-    expect_shot("lod 0 | {asked} | include Femur (left) | exclude kneecap")
+    expect_shot("lod 0 | {use_lines} | include Femur (left) | exclude kneecap")
     _ = press(process, "xucdw")
-    expect_shot("lod 1 | {asked} | exclude kneecap")
+    expect_shot("lod 1 | {use_lines} | exclude kneecap")
   })
 }
 

@@ -5,7 +5,7 @@ import ./judge { Request }
 import ./keyboard {
   back_tab, backspace, click, down, end, escape, home, left, page_down, page_up, right,
 }
-import ./picks
+import ./shot_lines
 import ./plain { File }
 import ./samples
 
@@ -326,7 +326,7 @@ test "a level that the catalog lacks is kept, and d goes to the next coarser or 
   (lod, file, next) =
     each((0, "near.glb", 1), (2, "near.glb", 4), (3, "far.glb", 4), (255, "far.glb", 1))
   studio = samples.from_rows("Sacrum,no,Pelvis,Bones,", "far.glb,4,10,Sacrum\nnear.glb,1,90,Sacrum")
-  var desk = Desk.with_app(App.new(studio, picks.parse("a.shot", "lod {lod}")))
+  var desk = Desk.with_app(App.new(studio, shot_lines.parse("a.shot", "lod {lod}")))
   expect desk.press("i").contains("   LOD {lod}   ")
   expect desk.app.shot.text().ends_with("Not at LOD {lod} (1):\n  {file}\n")
   expect desk.press("d").contains("   LOD {next}   ")

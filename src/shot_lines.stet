@@ -1,14 +1,14 @@
-// A shot as its file has it: by name, so that it means something in any catalog.
+// The lines of a shot's file. They go by name, so that they mean something in any catalog.
 import unicode
 import ./catalog { Lod }
 import ./sheet { Mistake }
 
 // One `include` or `exclude` line.
-pub data Pick { name: Text, is_excluded: Bool }
+pub data MarkLine { name: Text, is_excluded: Bool }
 
-// `asked` has the file on each `use` line. Both lists are in the shot's order and may have repeats,
-// and `named` may contradict itself.
-pub data Picks { lod: Lod? = none, asked: List<Text> = [], named: List<Pick> = [] }
+// A `use` line is kept as its file's name. Both lists are in the shot's order and may have repeats,
+// and `mark_lines` may contradict each other.
+pub data ShotLines { lod: Lod? = none, use_lines: List<Text> = [], mark_lines: List<MarkLine> = [] }
 
 table Problem  | message: Str {
   unknown_word | "a line has to be \"lod N\", \"use FILE\", \"include NAME\" or \"exclude NAME\""
@@ -18,18 +18,18 @@ table Problem  | message: Str {
   unprintable  | "the name has a control character"
 }
 
-pub fn parse(file: Str, contents: [u8]) -> Picks {
-  var picks = Picks {}
+pub fn parse(file: Str, contents: [u8]) -> ShotLines {
+  var lines = ShotLines {}
   for at, line in sheet.decode(file, contents).lines() {
-    picks.add_line(unicode.trim(line)) catch problem {
+    lines.add_line(unicode.trim(line)) catch problem {
       fail Mistake { file, line: at + 1, message: problem.message }
     }
   }
 
-  picks
+  lines
 }
 
-fn Picks.add_line(edit self, line: Str) {
+fn ShotLines.add_line(edit self, line: Str) {
   word = unicode.words(line).first() else return
   rest = unicode.trim(line[word.size..])
   match word {
@@ -38,9 +38,9 @@ fn Picks.add_line(edit self, line: Str) {
       number = rest.parse_digits(10) else fail Problem.bad_lod
       @lod = some(Lod.of(number) else fail Problem.bad_lod)
     }
-    "use" => @asked.push(read_name(rest))
+    "use" => @use_lines.push(read_name(rest))
     "include" | "exclude" =>
-      @named.push(Pick { name: read_name(rest), is_excluded: word == "exclude" })
+      @mark_lines.push(MarkLine { name: read_name(rest), is_excluded: word == "exclude" })
     else => fail Problem.unknown_word
   }
 }
@@ -52,12 +52,12 @@ fn read_name(text: Str) -> Text {
 }
 
 // Returns the text of the file.
-pub fn Picks.text(self) -> Text {
+pub fn ShotLines.text(self) -> Text {
   var text = ""
   if @lod is some(lod) { text.add("lod {lod}\n") }
-  for file in @asked { text.add("use {file}\n") }
-  for pick in @named {
-    text.add("{if pick.is_excluded { "exclude" } else { "include" }} {pick.name}\n")
+  for file in @use_lines { text.add("use {file}\n") }
+  for line in @mark_lines {
+    text.add("{if line.is_excluded { "exclude" } else { "include" }} {line.name}\n")
   }
 
   text

@@ -15,11 +15,11 @@ test "the files that it asks for are written straight after the level" {
 test "a file's name is the rest of the line, without the spaces around it" {
   gap = each(" ", "   ", "\t", "\u{a0}")
   expect parse("knee.shot", "{gap}use{gap}rigs/Knee  v2; #1.glb{gap}\r\n")
-    == Picks { asked: ["rigs/Knee  v2; #1.glb"] }
+    == ShotLines { use_lines: ["rigs/Knee  v2; #1.glb"] }
 }
 
 test "a file with no lines has no level and no names" {
-  expect parse("knee.shot", each("", "\u{feff}", "\n \r\n\t\n")) == Picks {}
+  expect parse("knee.shot", each("", "\u{feff}", "\n \r\n\t\n")) == ShotLines {}
 }
 
 test "blank lines, extra spaces, CR LF and a byte order mark are fine" {
@@ -92,15 +92,18 @@ const pieces: List<Text> = [
 test "any name that a catalog accepts is read back as it was written" {
   for name in pieces.flat_map(a => pieces.flat_map(b => pieces.map(c => "{a}{b}{c}"))) {
     studio = samples.from_rows("{name},no,Leg,Bones,", "") catch _ { continue }
-    picks = Picks { named: [Pick { name: studio.structures[0].name, is_excluded: true }] }
-    expect parse("knee.shot", picks.text()) == picks
+    lines = ShotLines {
+      mark_lines: [MarkLine { name: studio.structures[0].name, is_excluded: true }],
+    }
+
+    expect parse("knee.shot", lines.text()) == lines
   }
 }
 
 test "any file's name that a catalog accepts is read back as it was written" {
   for name in pieces.flat_map(a => pieces.flat_map(b => pieces.map(c => "{a}{b}{c}"))) {
     studio = samples.from_rows("A,no,Leg,Bones,", "{name},0,1,A") catch _ { continue }
-    picks = Picks { asked: [studio.models[0].file] }
-    expect parse("knee.shot", picks.text()) == picks
+    lines = ShotLines { use_lines: [studio.models[0].file] }
+    expect parse("knee.shot", lines.text()) == lines
   }
 }
