@@ -8,7 +8,8 @@ import screen_io { ScreenIo }
 import system
 import terminal
 import extra/term_ui as ui
-import ./app { App, Shot }
+import ./app { App }
+import ./planned_shot { PlannedShot }
 import ./catalog { Catalog }
 import ./sheet
 import ./shot_file
@@ -67,7 +68,7 @@ fn run_on_screen(take app: App) -> (ui.Ending, App) {
   (ending, app)
 }
 
-fn print_list(shot: Shot) {
+fn print_list(shot: PlannedShot) {
   claim if succeeds { io.printed() == shot.text().bytes }
 
   io.write_stdout(shot.text())
@@ -78,12 +79,12 @@ pub fn main() -> u8 {
   claim before print_list(shot) {
     last open_app(options) returned opened
       and if options.print {
-        identical(shot, opened.shot.value)
+        identical(shot, opened.planned.value)
       } else {
         last run_on_screen returned (ending, app)
           and app.wants_print
           and ending is not :interrupted
-          and identical(shot, app.shot.value)
+          and identical(shot, app.planned.value)
       }
   }
 
@@ -111,7 +112,7 @@ pub fn main() -> u8 {
   }
 
   shot = if options.print {
-    opened.shot
+    opened.planned
   } else {
     (ending, app) = run_on_screen(opened) catch e {
       return io.report(1, "picker: can't use the terminal: {e}")
@@ -119,7 +120,7 @@ pub fn main() -> u8 {
 
     if ending is :interrupted { return 130 }  // This is how a shell reports Ctrl-C.
     if not app.wants_print { return 0 }
-    app.shot
+    app.planned
   }
 
   print_list(shot.value) catch e { return io.report(1, "picker: can't print the list: {e}") }

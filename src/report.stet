@@ -1,8 +1,8 @@
 // The asset list as it's printed.
 import unicode
 import ./assets
-import ./catalog { Catalog, Lod, Model }
-import ./shot_lines { MarkLine }
+import ./catalog { Catalog, Model }
+import ./shot { Shot }
 import ./planner { Plan }
 import ./selection { Mark }
 
@@ -23,22 +23,15 @@ table Obstacle | explanation: Str {
 
 data Unused { file: Text, obstacle: Obstacle }
 
-// `unknown` has the shot's names that the catalog doesn't have, and `use_lines` has its `use`
-// lines.
-pub fn lines(
-  studio: Catalog,
-  marks: [Mark],
-  unknown: [MarkLine],
-  use_lines: [Text],
-  lod: Lod,
-  plan: Plan,
-) -> List<Text> {
+pub fn lines(shot: Shot, plan: Plan) -> List<Text> {
+  studio = shot.studio.value
+  marks = shot.selection.marks
   files = plan.assets.files.sorted_by(file => studio.models[file].file[..])
   var out = file_table(studio, files)
   out.push("Total: {totals(plan)}")
 
   var missing = missing_lines(studio, marks, plan.assets.missing), excluded = List<Text>()
-  for line in unknown {
+  for line in shot.unknown.value {
     if line.is_excluded {
       excluded.push(line.name)
     } else {
@@ -48,12 +41,12 @@ pub fn lines(
 
   add_section(edit out, "Missing", missing)
   add_section(edit out, "Excluded, but not in the catalog", excluded)
-  add_section(edit out, "Asked for, but not used", unused_lines(studio, marks, use_lines, files))
+  add_section(edit out, "Asked for, but not used", unused_lines(shot, files))
   add_section(edit out, "Not selected, but in these files", extra_lines(studio, marks, files))
   add_section(
     edit out,
-    "Not at LOD {lod}",
-    files.filter(file => studio.models[file].lod != lod).map(file => studio.models[file].file),
+    "Not at LOD {shot.lod}",
+    files.filter(file => studio.models[file].lod != shot.lod).map(file => studio.models[file].file),
   )
 
   if not plan.is_best {
@@ -128,8 +121,8 @@ fn find_gaps(models: [Model], marks: [Mark]) -> List<Gap> {
   gaps
 }
 
-fn unused_lines(studio: Catalog, marks: [Mark], use_lines: [Text], files: [Size]) -> List<Text> {
-  find_unused(studio, marks, use_lines, files)
+fn unused_lines(shot: Shot, files: [Size]) -> List<Text> {
+  find_unused(shot.studio.value, shot.selection.marks, shot.use_lines.value, files)
     .map(each => "{each.file}: {each.obstacle.explanation}")
 }
 

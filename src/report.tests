@@ -1,6 +1,8 @@
 import ./judge { Request }
 import ./plain { DrawnCatalog }
 import ./samples
+import ./shot_lines { MarkLine, ShotLines }
+import ./naming
 
 // Returns the report on a catalog whose structures are named A, B, C and so on.
 fn printed(
@@ -13,7 +15,8 @@ fn printed(
   structures = "ABCDEF".char_list()[..marks.size].map(name => "{name},no,Leg,Bones,").join("\n")
   studio = samples.from_rows(structures, models)
   plan = planner.plan(studio.models, marks, 0, max_steps, studio.find_models(use_lines))
-  lines(studio, marks, unknown, use_lines, 0, plan).join("\n")
+  mark_lines = naming.from_marks(studio, marks) + unknown
+  lines(Shot.from_lines(studio, ShotLines { lod: 0, use_lines, mark_lines }), plan).join("\n")
 }
 
 test "the files are in order of name, with a total and all that she should know about them" {
@@ -125,6 +128,7 @@ test "on any catalog, every line is true and the list is the best one" (
   // Most are included, since that's when files compete.
   weighted: [Mark] = [:included, :included, :unmarked, :included, :excluded]
   marks = choices[..known.parts.size].map(choice => weighted[choice % weighted.size])
+  mark_lines = naming.from_marks(studio, marks)
   var request = Request.of(known.parts.map(part => part.name), marks, lod)
 
   for line_count in 0..=file_choices.size {
@@ -132,7 +136,8 @@ test "on any catalog, every line is true and the list is the best one" (
       Set.of(file_choices[..line_count].map(choice => plain.file_name(choice))).keys()
     plan =
       planner.plan(studio.models, marks, lod, models_to_use: studio.find_models(request.use_lines))
-    list = lines(studio, marks, [], request.use_lines, lod, plan)
+    written = ShotLines { lod, use_lines: request.use_lines, mark_lines }
+    list = lines(Shot.from_lines(studio, written), plan)
     judge.expect_true_list(list, known.files, request)
     judge.expect_best_list(list, known.files, request)
   }

@@ -2,7 +2,8 @@
 import unicode
 import extra/term_ui as ui
 import extra/tui { Run, Style }
-import ./app { App, FileFailure, Shot }
+import ./app { App, FileFailure }
+import ./planned_shot { PlannedShot }
 import ./browser { Axis }
 import ./outline { Line, Outline }
 import ./report
@@ -23,9 +24,9 @@ const flag_columns = settings_gap + unsaved_flag.size
 
 // This runs again after every key, so change the state only inside a handler.
 pub fn show(edit app: App) {
-  claim identical(app.shot.studio, old app.shot.studio)
-  claim app.shot.lod == old app.shot.lod or ui.is_pressed(:char('d')) returned true
-  claim app.shot.selection == old app.shot.selection
+  claim identical(app.shot().studio, (old app).shot().studio)
+  claim app.shot().lod == (old app).shot().lod or ui.is_pressed(:char('d')) returned true
+  claim app.shot().selection == (old app).shot().selection
     or any ui.is_pressed(key) returned true { key is :char('i' | 'x' | 'c' | 'u') }
 
   // A selection is never lost to q alone.
@@ -50,7 +51,7 @@ pub fn show(edit app: App) {
 
     ui.column(width: :fill, () => {
       structure_panel(edit app)
-      asset_panel(app.shot.value, edit app.preview_column)
+      asset_panel(app.planned.value, edit app.preview_column)
     })
   })
 
@@ -135,13 +136,13 @@ fn quit_dialog(edit app: App) {
 }
 
 fn settings_line(edit app: App) {
-  included = app.shot.selection.count(:included)
-  excluded = app.shot.selection.count(:excluded)
+  included = app.shot().selection.count(:included)
+  excluded = app.shot().selection.count(:excluded)
   is_unsaved = app.is_unsaved()
   ui.row(padding: (1, 0), () => ui.with_size(height: :fixed(1), (columns, _) => {
     var settings: List<Text> = [
       if app.browser.side is some(side) { "{side.name} side" } else { "both sides" },
-      "LOD {app.shot.lod}",
+      "LOD {app.shot().lod}",
       "{included} included, {excluded} excluded",
     ]
 
@@ -263,7 +264,7 @@ fn tree_panel(edit app: App, axis: Axis) {
   // Rule 7: in a tree, no key but c lifts an exclusion.
   claim if not ui.is_pressed(:char('c')) returned true {
     every id: Size {
-      if (old app).mark_of(id) == :excluded { app.mark_of(id) == :excluded }
+      if (old app).shot().mark_of(id) == :excluded { app.shot().mark_of(id) == :excluded }
     }
   }
 
@@ -280,7 +281,7 @@ fn tree_panel(edit app: App, axis: Axis) {
       and marked.browser.search_text == old app.browser.search_text
   }
 
-  studio = copy app.shot.studio  // This copies only the pointer.
+  studio = copy app.shot().studio  // This copies only the pointer.
   hierarchy = axis.tree(studio.value)
   listed = app.browser.listed_by_branch(studio.value, axis)
   lines = app.browser.outline(axis).lines(hierarchy)
@@ -291,7 +292,7 @@ fn tree_panel(edit app: App, axis: Axis) {
     moved_to = ui.list(axis.name, lines.size, at, row => ui.row(gap: 1, () => {
       structures = listed[lines[row].branch]
       title = branch_title(lines[row], outline, hierarchy)
-      mark_box(structures, app.shot.selection.marks)
+      mark_box(structures, app.planned.shot.selection.marks)
       ui.label(title, style: Style { dim: structures.is_empty() }, width: :fill)
       ui.label("{structures.size}", style: muted)
     }))
@@ -317,11 +318,11 @@ fn structure_panel(edit app: App) {
   claim before App.mark_structure(_, id, mark) {
     last pressed_mark returned some(pressed)
       and mark == pressed
-      and (old app).browser.shows((old app).shot.studio.value, id)
+      and (old app).browser.shows((old app).shot().studio.value, id)
   }
 
-  listed = app.browser.listed(app.shot.studio.value)
-  title = app.browser.describe(app.shot.studio.value)
+  listed = app.browser.listed(app.shot().studio.value)
+  title = app.browser.describe(app.shot().studio.value)
 
   // The title alone isn't enough, since two branches may have the same name.
   branches = Axis.all.map(axis => app.browser.outline(axis).current)
@@ -330,7 +331,7 @@ fn structure_panel(edit app: App) {
   ui.panel(title, height: :fill, () => {
     if listed.is_empty() { ui.label("No structures here.", style: muted) }
     app.cursor = ui.list("structures", listed.size, app.cursor, row => {
-      structure_row(listed[row], app.shot.value)
+      structure_row(listed[row], app.planned.value)
     })
 
     if pressed_mark() is some(mark) and listed.get(app.cursor) is some(structure) {
@@ -339,10 +340,10 @@ fn structure_panel(edit app: App) {
   })
 }
 
-fn structure_row(id: Size, shot: Shot) {
-  structure = shot.studio.structures[id]
+fn structure_row(id: Size, planned: PlannedShot) {
+  structure = planned.shot.studio.structures[id]
   ui.row(gap: 1, () => {
-    mark_box([id], shot.selection.marks)
+    mark_box([id], planned.shot.selection.marks)
     ui.with_size(height: :fixed(1), (columns, _) => {
       // The last column has an ellipsis if the synonyms don't fit.
       name = Run { text: shortened(structure.name, columns - 1) }
@@ -350,7 +351,7 @@ fn structure_row(id: Size, shot: Shot) {
       ui.styled_text([name, synonyms], wraps: false)
     })
 
-    if shot.plan.assets.missing.has(id) { ui.label("missing", style: warning) }
+    if planned.plan.assets.missing.has(id) { ui.label("missing", style: warning) }
   })
 }
 
@@ -361,21 +362,21 @@ fn shortened(name: Str, columns: Int) -> Text {
   if room > 0 { "{unicode.truncate(start, room)} {last}" } else { name }
 }
 
-fn asset_panel(shot: Shot, edit column: Size) {
-  missing = shot.missing_count()
-  title = report.totals(shot.plan) + if missing > 0 { ", {missing} missing" } else { "" }
+fn asset_panel(planned: PlannedShot, edit column: Size) {
+  missing = planned.missing_count()
+  title = report.totals(planned.plan) + if missing > 0 { ", {missing} missing" } else { "" }
   if ui.has_changed("totals", title) { column = 0 }
 
   ui.panel(title, height: :fill, () => {
     ui.scroll_list(
       "assets",
-      shot.report.size,
-      row => ui.label(shot.report[row], first_column: column),
+      planned.report.size,
+      row => ui.label(planned.report[row], first_column: column),
     )
     if ui.is_pressed(:left) { column = max(column - sideways_step, 0) }
     if ui.is_pressed(:right) {
       next = column + sideways_step
-      if shot.report.any(line => unicode.display_width(line) > next) { column = next }
+      if planned.report.any(line => unicode.display_width(line) > next) { column = next }
     }
   })
 }
