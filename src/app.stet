@@ -1,19 +1,14 @@
 // The program's state, and what the animator can do to it. This module knows nothing about the
 // screen.
-import io
 import ./browser { Browser }
 import ./catalog { Catalog, Lod }
+import ./notice { Notice }
 import ./planned_shot { PlannedShot }
+import ./saver { Saver }
 import ./selection { Mark, Selection }
 import ./shot { Shot }
-import ./shot_file { Conflict, ShotFile }
+import ./shot_file { ShotFile }
 import ./shot_lines { ShotLines }
-
-pub type FileFailure =
-  | conflict(Conflict)  // A save was refused, and she's offered an overwrite.
-  | stale(Conflict)     // She has nothing to save, and has to reopen the shot to print it.
-  | unwritable(io.Error)
-  | unreadable(io.Error)
 
 pub type App {
   pub browser: Browser,
@@ -25,16 +20,11 @@ pub type App {
   pub readonly planned: Frozen<PlannedShot>,
   // The selections before this one, oldest first.
   history: List<Frozen<Selection>> = [],
-  // This is none if she didn't name one.
-  pub readonly file: ShotFile? = none,
-  // The shot as it was last opened or saved.
-  pub readonly saved: Frozen<Shot>,
-  // Why the last key couldn't save or print.
-  pub readonly file_failure: FileFailure? = none,
-  // Whether the key before that one couldn't save because of a conflict.
-  pub readonly may_overwrite: Bool = false,
-  // Says what the last key did.
-  pub notice: Text = "",
+  // This is none if she didn't name a file.
+  pub readonly saver: Saver?,
+  // What the last key did, and what the one before it did.
+  pub readonly notice: Notice,
+  earlier_notice: Notice = :blank,
   pub is_confirming_quit: Bool = false,
   pub wants_print: Bool = false,
 }
@@ -49,7 +39,7 @@ pub type App {
   }
 
   // Only a save changes what counts as saved.
-  claim every method except [save, prepare_to_print] { identical(@saved, old @saved) }
+  claim every method except [save, prepare_to_print] { identical(@saver, old @saver) }
 
   // Only d changes the level of detail.
   claim every method except [next_lod, change_shot] { @planned.shot.lod == old @planned.shot.lod }
@@ -67,7 +57,7 @@ spec fn App.can_return_to(self, earlier: App) -> Bool {
 
 pub fn App.new(take studio: Catalog, lines: ShotLines = ShotLines {}) -> App {
   claim identical(result.shot(), Shot.from_lines(studio, lines))
-  claim result.history.is_empty() and identical(result.saved.value, result.shot())
+  claim result.history.is_empty()
 
   // Whatever the other lines say, no file has a structure that one of them excludes.
   claim every line in lines.mark_lines {
@@ -80,91 +70,47 @@ pub fn App.new(take studio: Catalog, lines: ShotLines = ShotLines {}) -> App {
 
   browser = Browser.new(studio)
   shot = Shot.from_lines(studio, lines)
-  notice = opening_notice(shot.unknown.value.size)
-  App { browser, planned: Frozen.of(PlannedShot.new(shot)), saved: Frozen.of(shot), notice }
+  unknown_count = shot.unknown.value.size
+  notice: Notice = if unknown_count == 0 { :blank } else { :unknown_names(unknown_count) }
+  App { browser, planned: Frozen.of(PlannedShot.new(shot)), saver: none, notice }
 }
 
 pub fn App.open(take studio: Catalog, take file: ShotFile) -> App {
-  opened = file.parse()
-  App { ..App.new(studio, opened), file }
+  claim if succeeds {
+    result.saver is some(saver) and identical(saver.saved.value, result.shot())
+  }
+
+  opened = App.new(studio, file.parse())
+  saver = Saver.new(file, opened.shot())
+  App { ..opened, saver }
 }
 
-fn opening_notice(unknown_count: Size) -> Text {
-  if unknown_count == 0 { return "" }
-  "{unknown_count.with_noun("name is", "names are")} not in the catalog."
-}
+// Called before each key. A notice lasts for one key, and so does its offer to overwrite.
+pub fn App.start_key(edit self) { @earlier_notice = replace(edit @notice, :blank) }
 
-// Called before each key. A message lasts for one key, and so does its offer to overwrite.
-pub fn App.start_key(edit self) {
-  @may_overwrite = @file_failure is some(:conflict(_))
-  @file_failure = none
-  @notice.clear()
-}
-
-pub fn App.save(edit self, overwrites: Bool) {
-  // Her marks and her steps to undo stay as they are, even if it fails.
+pub fn App.save(edit self) {
+  // It writes the current shot. Her marks and her steps to undo stay as they are, even if it fails.
+  claim before Saver.write(_, shot, _) { identical(shot, (old self).shot()) }
   claim identical(@planned, old @planned) and @history == old @history
 
-  // It writes the current shot, which counts as saved only if that succeeded.
-  claim before ShotFile.save(_, written, is_forced) {
-    written == (old self).shot().to_lines() and is_forced == overwrites
-  }
-
-  claim if ShotFile.save returned _ {
-    identical(@saved.value, @shot())
-  } else {
-    identical(@saved, old @saved)
-  }
-
-  edit file = @file else {
-    @notice = "To save, name a file when you start: picker CATALOG SHOT"
+  edit saver = @saver else {
+    @notice = :no_file
     return
   }
 
-  file.save(@planned.shot.to_lines(), overwrites) catch e {
-    @file_failure = match e {
-      Conflict(conflict) => :conflict(conflict)
-      io.Error(error) => :unwritable(error)
-    }
-
-    return
-  }
-
-  @saved = Frozen.of(@shot())
-  @notice = if overwrites { "Saved the shot, and overwrote its file." } else { "Saved the shot." }
+  @notice = saver.save(@planned.shot, overwrites: @earlier_notice.offers_overwrite())
 }
 
-// Makes sure that the shot's file has this shot, or else notes why not and returns false.
+// Returns whether the list may be printed.
 pub fn App.prepare_to_print(edit self) -> Bool {
+  claim before Saver.write(_, shot, _) { identical(shot, (old self).shot()) }
   claim identical(@planned, old @planned) and @history == old @history
-  claim ShotFile.save returned _ or identical(@saved, old @saved)
+  claim ShotFile.save returned _ or identical(@saver?.saved, old @saver?.saved)
+  claim result or (old self).is_unsaved() or not @notice.offers_overwrite()
 
-  // With nothing unsaved, a refusal is never an offer to overwrite.
-  claim result or (old self).is_unsaved() or @file_failure is not some(:conflict(_))
-
-  if @is_unsaved() {
-    @save(overwrites: false)
-    return not @is_unsaved()
-  }
-
-  file = @file else return true
-  status = file.status() catch error {
-    @file_failure = :unreadable(error)
-    return false
-  }
-
-  match status {
-    :unchanged => return true
-    :conflict(conflict) => @file_failure = :stale(conflict)
-    :deleted => {
-      @save(overwrites: false)
-
-      // Someone else may have just made the file again.
-      if @file_failure is some(:conflict(conflict)) { @file_failure = :stale(conflict) }
-    }
-  }
-
-  @file_failure is none
+  edit saver = @saver else return true
+  @notice = saver.prepare_to_print(@planned.shot)
+  not @notice.is_warning()
 }
 
 // Marks all the structures that are on show. Including them leaves any exclusions in place.
@@ -197,12 +143,7 @@ pub fn App.mark_branch(edit self, mark: Mark) {
   if mark is :included { next.include_branch(listed) } else { next.set(listed, mark) }
 
   kept = listed.count(id => next.marks[id] != mark)
-  count = (listed.size - kept).with_noun("structure", "structures")
-  @notice = "{past_tense(mark)} {count}."
-  if kept > 0 {
-    @notice.add(" Still excluded: {kept}. Press c then i to include them.")
-  }
-
+  @notice = :marked_branch(mark, listed.size - kept, kept)
   @change_selection(next)
 }
 
@@ -216,7 +157,7 @@ pub fn App.mark_structure(edit self, structure: Size, mark: Mark) {
 
   var next = @shot().selection
   next.set([structure], mark)
-  @notice = "{past_tense(mark)} {@shot().studio.structures[structure].name}."
+  @notice = :marked_structure(mark, @shot().studio.structures[structure].name)
   @change_selection(next)
 }
 
@@ -237,35 +178,27 @@ pub fn App.undo(edit self) {
   }
 
   earlier = @history.pop() else {
-    @notice = "There's nothing to undo."
+    @notice = :nothing_to_undo
     return
   }
 
-  @notice = "Undid the last change to the selection."
+  @notice = :undone
   @change_shot(earlier.value, @shot().lod)
 }
 
-pub fn App.is_unsaved(self) -> Bool {
-  @file is not none and (@shot().selection != @saved.selection or @shot().lod != @saved.lod)
-}
+pub fn App.is_unsaved(self) -> Bool { @saver is some(saver) and saver.is_unsaved(@shot()) }
 
 // Whether q has to ask first.
 pub fn App.has_work_to_lose(self) -> Bool {
   // If not, she has no marks, or the marks and the level are those that she opened or saved.
   claim result
-    or if @file is none {
-      every mark in @shot().selection.marks { mark is :unmarked }
+    or if @saver is some(saver) {
+      @shot().selection.marks == saver.saved.selection.marks and @shot().lod == saver.saved.lod
     } else {
-      @shot().selection.marks == @saved.selection.marks and @shot().lod == @saved.lod
+      every mark in @shot().selection.marks { mark is :unmarked }
     }
 
-  if @file is none { @has_marks() } else { @is_unsaved() }
-}
-
-pub fn App.has_marks(self) -> Bool {
-  claim result == (@shot().selection.marks.has(:included) or @shot().selection.marks.has(:excluded))
-
-  @shot().selection.marks.any(mark => mark is not :unmarked)
+  if @saver is none { @shot().selection.has_marks() } else { @is_unsaved() }
 }
 
 fn App.change_selection(edit self, take next: Selection) {
@@ -276,10 +209,4 @@ fn App.change_selection(edit self, take next: Selection) {
 
 fn App.change_shot(edit self, take selection: Selection, lod: Lod) {
   @planned = Frozen.of(PlannedShot.new(@shot().changed_to(selection, lod)))
-}
-
-table past_tense(mark: Mark) -> Str {
-  :included => "Included"
-  :excluded => "Excluded"
-  :unmarked => "Cleared"
 }

@@ -125,7 +125,7 @@ fn play_shot(drawn: DrawnCatalog, earlier: DrawnCatalog, line_choices: [u8], cho
     // The spare steps are all w, so that it often comes twice in a row.
     key = keys.get(step - 3) else Key.char('w')
     press_in_both(key, edit desk, edit model)
-    if key is :char('w') and desk.app.notice.starts_with("Saved") {
+    if key is :char('w') and desk.app.notice.message().starts_with("Saved") {
       reopened = App.open(studio, shot_file.open("a.shot")).planned
       expect reopened.shot.selection == desk.app.shot().selection and reopened.shot.lod == model.lod
       expect reopened.text() == desk.app.planned.text()
@@ -203,12 +203,12 @@ fn press_in_both(key: Key, edit desk: Desk, edit model: Twin) {
   expect not desk.session.has_quit() and not desk.app.wants_print
   expect_agreement(frame, desk.app, model)
   expect_on_disk(model)
-  expect_harmless_advice(desk.app.notice, model)
+  expect_harmless_advice(desk.app.notice.message(), model)
 }
 
 // A list that's printed is the one that the shot's file would give now.
 fn expect_no_stale_list(app: App) {
-  if not app.wants_print or app.file is none { return }
+  if not app.wants_print or app.saver is none { return }
   expect App.open(app.shot().studio.value, shot_file.open("a.shot")).planned.text()
     == app.planned.text()
 }

@@ -9,8 +9,8 @@ import system
 import terminal
 import extra/term_ui as ui
 import ./app { App }
-import ./planned_shot { PlannedShot }
 import ./catalog { Catalog }
+import ./planned_shot { PlannedShot }
 import ./sheet
 import ./shot_file
 import ./view

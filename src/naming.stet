@@ -1,7 +1,7 @@
 // Turns a shot's names into marks on a catalog's structures, and back.
 import ./catalog { Catalog, Structure }
-import ./shot_lines { MarkLine }
 import ./selection { Mark, Selection }
+import ./shot_lines { MarkLine }
 import ./spelling
 
 // Where lines disagree, the exclusion wins.

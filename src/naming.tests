@@ -1,5 +1,5 @@
-import ./shot_lines { ShotLines }
 import ./samples
+import ./shot_lines { ShotLines }
 
 const structures = """
   Sacrum,no,Pelvis,Bones,

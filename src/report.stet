@@ -2,9 +2,9 @@
 import unicode
 import ./assets
 import ./catalog { Catalog, Model }
-import ./shot { Shot }
 import ./planner { Plan }
 import ./selection { Mark }
+import ./shot { Shot }
 
 // Why a structure is missing.
 table Gap      | explanation: Str {

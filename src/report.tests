@@ -1,8 +1,8 @@
 import ./judge { Request }
+import ./naming
 import ./plain { DrawnCatalog }
 import ./samples
 import ./shot_lines { MarkLine, ShotLines }
-import ./naming
 
 // Returns the report on a catalog whose structures are named A, B, C and so on.
 fn printed(

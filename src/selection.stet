@@ -12,6 +12,12 @@ pub fn Selection.new(structure_count: Size) -> Selection {
 
 pub fn Selection.count(self, mark: Mark) -> Size { @marks.count(each => each == mark) }
 
+pub fn Selection.has_marks(self) -> Bool {
+  claim result == (@marks.has(:included) or @marks.has(:excluded))
+
+  @marks.any(mark => mark is not :unmarked)
+}
+
 // Gives these structures the mark, whatever they had before.
 pub fn Selection.set(edit self, structures: [Size], mark: Mark) {
   claim @marks.size == (old @marks).size

@@ -5,43 +5,46 @@ import ./shot_lines { ShotLines }
 // The screen is frozen during a save, so it can't wait forever for another picker's to finish.
 const max_wait = 5s
 
-// What has happened to the file since it was last read or saved here.
-pub type Conflict = appeared | changed
+// Why the file stops a save or a print. The first two mean that someone else has written it since
+// it was opened or last saved here.
+pub type Problem = appeared | changed | unreadable(io.Error) | unwritable(io.Error)
 
-pub type Status = unchanged | deleted | conflict(Conflict)
+// What was at the path when it was opened or last saved here. A stream, such as a pipe or a
+// terminal, gives its bytes only once, and reading it again could wait forever.
+type Seen = nothing | file(Frozen<List<u8>>) | stream(Frozen<List<u8>>)
 
-pub type ShotFile {
-  path: Path,
-  // What the file had when it was opened or last saved here, or none if it didn't exist.
-  seen: Frozen<List<u8>>?,
-  was_stream: Bool = false,
-}
+pub type ShotFile { path: Path, seen: Seen }
 
 pub fn open(path: Path) -> ShotFile {
-  open_existing(path) catch io.Error { reason: :missing, .. } { ShotFile { path, seen: none } }
+  open_existing(path) catch io.Error { reason: :missing, .. } { ShotFile { path, seen: :nothing } }
 }
 
 pub fn open_existing(path: Path) -> ShotFile {
-  was_stream = is_stream(path)
-  ShotFile { path, seen: Frozen.of(io.read(path)), was_stream }
+  if is_stream(path) {
+    return ShotFile { path, seen: :stream(Frozen.of(io.read(path))) }
+  }
+
+  ShotFile { path, seen: :file(Frozen.of(io.read(path))) }
 }
 
-// A pipe or a terminal gives its text only once, and reading it again could wait forever.
 fn is_stream(path: Path) -> Bool { io.stat(path)?.kind is some(:pipe | :socket | :char_device) }
 
 // A file that doesn't exist yet has no names and no level.
 pub fn ShotFile.parse(self) -> ShotLines {
-  contents = @seen else return ShotLines {}
-  shot_lines.parse(@path.display(), contents.value)
+  match @seen {
+    :nothing => ShotLines {}
+    :file(contents) | :stream(contents) => shot_lines.parse(@path.display(), contents.value)
+  }
 }
 
-// Says what has happened to the file since it was opened or last saved here.
-pub fn ShotFile.status(self) -> Status {
+// Returns true if the file has been deleted, and false if it's unchanged. Anything else is a
+// Problem.
+pub fn ShotFile.needs_restoring(self) -> Bool {
   claim never uses files except [files.read]
 
   // It's unchanged only if it has just been read and has the same bytes, or still doesn't exist.
-  claim if succeeds and result is :unchanged and not @was_stream {
-    if @seen is some(seen) {
+  claim if succeeds and not result and @seen is not :stream(_) {
+    if @seen is :file(seen) {
       any io.read(path, _) returned contents { path == @path and contents == seen.value }
     } else {
       any io.read(path, _) failed error { path == @path and error.reason is :missing }
@@ -49,35 +52,41 @@ pub fn ShotFile.status(self) -> Status {
   }
 
   // A shot that never had a file doesn't count as deleted.
-  claim if succeeds and result is :deleted { @seen is not none }
+  claim if succeeds and result { @seen is :file(_) }
 
-  if is_stream(@path) {
-    if @was_stream { return :unchanged }
-    return :conflict(if @seen is none { :appeared } else { :changed })
+  if is_stream(@path) catch error { fail Problem.unreadable(error) } {
+    if @seen is :stream(_) { return false }
+    fail @seen.conflict()
   }
 
-  contents = io.read(@path) catch io.Error { reason: :missing, .. } {
-    return if @seen is none or @was_stream { :unchanged } else { :deleted }
+  contents = io.read(@path) catch error {
+    if error.reason is :missing { return @seen is :file(_) }
+    fail Problem.unreadable(error)
   }
 
-  if @conflict_with(contents) is some(conflict) { :conflict(conflict) } else { :unchanged }
+  if not @seen.had(contents) { fail @seen.conflict() }
+  false
 }
 
-// Replaces the whole file, or else fails. With `overwrites`, it replaces someone else's work too.
-pub fn ShotFile.save(edit self, saved: ShotLines, overwrites: Bool) {
-  contents = saved.text().into_bytes()
-  is_still_stream = @was_stream and is_stream(@path)
+// Replaces the whole file, or else fails with a Problem. A file that was deleted is simply made
+// again. With `overwrites`, it replaces someone else's work too.
+pub fn ShotFile.save(edit self, lines: ShotLines, overwrites: Bool) {
+  contents = lines.text().into_bytes()
   io.update(@path, wait: max_wait, found => {
-    if not overwrites and @conflict_with(found) is some(conflict) { fail conflict }
+    if not overwrites and found is some(theirs) and not @seen.had(theirs) { fail @seen.conflict() }
     copy contents
-  })
+  }) catch io.Error(error) {
+    fail Problem.unwritable(error)
+  }
 
-  @seen = Frozen.of(contents)
-  @was_stream = is_still_stream
+  @seen = :file(Frozen.of(contents))  // `io.update` refuses a stream.
 }
 
-fn ShotFile.conflict_with(self, found: [u8]?) -> Conflict? {
-  contents = try found  // A file that was deleted is simply made again.
-  seen = @seen else return :appeared
-  if contents == seen.value { none } else { :changed }
+fn Seen.had(self, contents: [u8]) -> Bool {
+  self is :file(seen) | :stream(seen) and contents == seen.value
+}
+
+// Says what has happened if something else is there now.
+fn Seen.conflict(self) -> Problem {
+  if self is :nothing { :appeared } else { :changed }
 }

@@ -64,7 +64,8 @@ test "she can keep typing a search after the pane is resized" {
   var desk = Desk.new()
   _ = desk.press("/left medial men")
   desk.session.resize((40, 24))
-  expect first_line(desk.press("iscus")).contains(long_search) and not desk.app.has_marks()
+  expect first_line(desk.press("iscus")).contains(long_search)
+    and not desk.app.shot().selection.has_marks()
 }
 
 test "it says that a shot is unsaved while its marks or level aren't those last opened or saved" {

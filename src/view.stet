@@ -2,11 +2,12 @@
 import unicode
 import extra/term_ui as ui
 import extra/tui { Run, Style }
-import ./app { App, FileFailure }
-import ./planned_shot { PlannedShot }
+import ./app { App }
 import ./browser { Axis }
 import ./outline { Line, Outline }
+import ./planned_shot { PlannedShot }
 import ./report
+import ./saver { Saver }
 import ./selection { Mark }
 import ./shot_file { ShotFile }
 import ./tree { Tree }
@@ -79,32 +80,32 @@ fn detail_and_undo_keys(edit app: App) {
 
 fn save_key(edit app: App) {
   claim never uses files except [App.save]
-  claim before App.save(_, _) { ui.is_pressed(:char('w')) returned true }
+  claim before App.save(_) { ui.is_pressed(:char('w')) returned true }
 
-  help = if app.file is none { "" } else { "save" }
-  if ui.is_pressed(:char('w'), help: help) { app.save(overwrites: app.may_overwrite) }
+  help = if app.saver is none { "" } else { "save" }
+  if ui.is_pressed(:char('w'), help: help) { app.save() }
 }
 
 fn print_key(edit app: App) {
   // p asks for the list, so that it can't just lose the selection, unless the shot's file stops it.
   claim if ui.is_pressed(:char('p')) returned true {
     app.wants_print
-      or (app.file is not none
-        and not ShotFile.status returned :unchanged
-        and app.file_failure is not none
+      or (app.saver is not none
+        and not ShotFile.needs_restoring returned false
+        and app.notice.is_warning()
         and ui.quit never called)
   }
 
   // Rule 15: it does so only once it has found the file unchanged, or has saved it.
   claim if app.wants_print and not old app.wants_print {
-    app.file is none or last ShotFile.status returned :unchanged or ShotFile.save returned _
+    app.saver is none or last ShotFile.needs_restoring returned false or ShotFile.save returned _
   }
 
   // p saves only an unsaved or deleted shot, never overwrites, and never quits with it unsaved.
-  claim never uses files except [App.save, ShotFile.status]
-  claim before App.save(current, overwrites) {
+  claim never uses files except [Saver.write, ShotFile.needs_restoring]
+  claim before Saver.write(saver, shot, overwrites) {
     ui.is_pressed(:char('p')) returned true
-      and (current.is_unsaved() or last ShotFile.status returned :deleted)
+      and (saver.is_unsaved(shot) or last ShotFile.needs_restoring returned true)
       and not overwrites
   }
 
@@ -123,7 +124,7 @@ fn print_key(edit app: App) {
 fn quit_dialog(edit app: App) {
   ui.dialog("quit", "Quit without printing?", () => {
     ui.text(
-      if app.file is none { "Your selection isn't saved." } else { "Your changes aren't saved." }
+      if app.saver is none { "Your selection isn't saved." } else { "Your changes aren't saved." }
     )
     if ui.is_pressed(:char('y'), help: "quit") { ui.quit() }
     print_key(edit app)
@@ -214,19 +215,12 @@ fn notice_line(app: App) {
   }
 
   // This wraps, so that she isn't offered an overwrite in words that she can't see.
-  if app.file_failure is some(failure) { return ui.text(explain(failure), style: warning) }
-  if not app.notice.is_empty() { return ui.label(app.notice, style: Style { color: :cyan }) }
-  ui.label("Tab goes to the next panel. → opens a branch, and ← goes back.", style: muted)
-}
-
-fn explain(failure: FileFailure) -> Text {
-  match failure {
-    :conflict(conflict) =>
-      "The shot can't be saved: its file has {conflict.name}. Press w to overwrite it."
-    :stale(conflict) => "The shot's file has {conflict.name}. Quit and reopen it."
-    :unwritable(error) => "The shot can't be saved: {error.reason}."
-    :unreadable(error) => "The shot can't be read: {error.reason}."
+  if app.notice.is_warning() { return ui.text(app.notice.message(), style: warning) }
+  if app.notice is not :blank {
+    return ui.label(app.notice.message(), style: Style { color: :cyan })
   }
+
+  ui.label("Tab goes to the next panel. → opens a branch, and ← goes back.", style: muted)
 }
 
 // An Enter that she typed before the screen appeared arrives as Ctrl-J.

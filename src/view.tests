@@ -5,9 +5,9 @@ import ./judge { Request }
 import ./keyboard {
   back_tab, backspace, click, down, end, escape, home, left, page_down, page_up, right,
 }
-import ./shot_lines
 import ./plain { File }
 import ./samples
+import ./shot_lines
 
 with Fs, Disk, FileInfo, FileControl = FakeDisk.new()
 
@@ -76,7 +76,8 @@ test "an excluded system stays out, whichever comes first" {
 test "doing as the notice says about exclusions doesn't lose what she has just included" {
   var desk = Desk.new()
   _ = desk.press("/nervous\tx/knee\ti")
-  expect desk.press(judge.advised_keys(desk.app.notice)).contains("40 included, 3 excluded")
+  expect desk.press(judge.advised_keys(desk.app.notice.message()))
+    .contains("40 included, 3 excluded")
 }
 
 test "clearing a branch, or including one structure, lifts an exclusion" {
