@@ -47,7 +47,7 @@ pub fn screen_after(keys: Str) -> Text {
 pub fn report_after(keys: Str) -> Text {
   var desk = Desk.new()
   _ = desk.press(keys)
-  desk.app.planned.report.join("\n")
+  desk.app.editor.planned.report.join("\n")
 }
 
 pub fn first_line(screen: Str) -> Text { screen.cut('\n').0 }

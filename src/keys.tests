@@ -126,9 +126,9 @@ fn play_shot(drawn: DrawnCatalog, earlier: DrawnCatalog, line_choices: [u8], cho
     key = keys.get(step - 3) else Key.char('w')
     press_in_both(key, edit desk, edit model)
     if key is :char('w') and desk.app.notice.message().starts_with("Saved") {
-      reopened = App.open(studio, shot_file.open("a.shot")).planned
+      reopened = App.open(studio, shot_file.open("a.shot")).editor.planned
       expect reopened.shot.selection == desk.app.shot().selection and reopened.shot.lod == model.lod
-      expect reopened.text() == desk.app.planned.text()
+      expect reopened.text() == desk.app.editor.planned.text()
     }
   }
 }
@@ -192,7 +192,7 @@ fn press_in_both(key: Key, edit desk: Desk, edit model: Twin) {
     var ended = copy desk
     _ = ended.press(bytes_of(key))
     expect ended.session.has_quit() and ended.app.wants_print == (ending is :printed)
-    expect ended.app.planned.report == desk.app.planned.report
+    expect ended.app.editor.planned.report == desk.app.editor.planned.report
     expect_on_disk(next)
     expect_no_stale_list(ended.app)
     return put_on_disk(model)
@@ -209,8 +209,8 @@ fn press_in_both(key: Key, edit desk: Desk, edit model: Twin) {
 // A list that's printed is the one that the shot's file would give now.
 fn expect_no_stale_list(app: App) {
   if not app.wants_print or app.saver is none { return }
-  expect App.open(app.shot().studio.value, shot_file.open("a.shot")).planned.text()
-    == app.planned.text()
+  expect App.open(app.shot().studio.value, shot_file.open("a.shot")).editor.planned.text()
+    == app.editor.planned.text()
 }
 
 // Doing as a notice says never loses anything that she included.
@@ -230,8 +230,8 @@ fn expect_agreement(frame: tui.Frame, app: App, model: Twin) {
   var request = Request.of(parts.map(part => part.name), marks, model.lod)
   request.unknown = model.unknown
   request.use_lines = model.use_lines
-  judge.expect_true_list(app.planned.report, model.known.files, request)
-  judge.expect_best_list(app.planned.report, model.known.files, request)
+  judge.expect_true_list(app.editor.planned.report, model.known.files, request)
+  judge.expect_best_list(app.editor.planned.report, model.known.files, request)
 
   screen = frame.text()
   expect screen.contains("Quit without printing?") == model.is_asking
@@ -247,7 +247,7 @@ fn expect_agreement(frame: tui.Frame, app: App, model: Twin) {
       == (model.news == news)
   }
 
-  chosen = judge.files_named(app.planned.report, model.known.files)
+  chosen = judge.files_named(app.editor.planned.report, model.known.files)
   missing = request.missing_from(chosen)
   expect panel(screen, 0, 0) == tree_lines(model, :regions)
   expect panel(screen, 1, 0) == tree_lines(model, :systems)
@@ -255,7 +255,9 @@ fn expect_agreement(frame: tui.Frame, app: App, model: Twin) {
 
   missing_count = missing.size + request.unknown_names(:included).size
   shortfall = if missing_count == 0 { "" } else { ", {missing_count} missing" }
-  preview = app.planned.report.map(line => squeezed(line[min(app.preview_column, line.size)..]))
+  preview = app.editor.planned.report.map(
+    line => squeezed(line[min(app.screen.preview_column, line.size)..])
+  )
   expect panel(screen, 1, 1) == trimmed([judge.totals(chosen) + shortfall] + preview)
 
   if model.caret is none {

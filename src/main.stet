@@ -79,12 +79,12 @@ pub fn main() -> u8 {
   claim before print_list(shot) {
     last open_app(options) returned opened
       and if options.print {
-        identical(shot, opened.planned.value)
+        identical(shot, opened.editor.planned.value)
       } else {
         last run_on_screen returned (ending, app)
           and app.wants_print
           and ending is not :interrupted
-          and identical(shot, app.planned.value)
+          and identical(shot, app.editor.planned.value)
       }
   }
 
@@ -112,7 +112,7 @@ pub fn main() -> u8 {
   }
 
   shot = if options.print {
-    opened.planned
+    opened.editor.planned
   } else {
     (ending, app) = run_on_screen(opened) catch e {
       return io.report(1, "picker: can't use the terminal: {e}")
@@ -120,7 +120,7 @@ pub fn main() -> u8 {
 
     if ending is :interrupted { return 130 }  // This is how a shell reports Ctrl-C.
     if not app.wants_print { return 0 }
-    app.planned
+    app.editor.planned
   }
 
   print_list(shot.value) catch e { return io.report(1, "picker: can't print the list: {e}") }

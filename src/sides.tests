@@ -24,9 +24,9 @@ fn thorax(
 }
 
 fn expect_list(desk: Desk, files: Str, totals: Str) {
-  first_words = desk.app.planned.report.map(line => Text(line.cut(' ').0))
+  first_words = desk.app.editor.planned.report.map(line => Text(line.cut(' ').0))
   expect first_words.filter(word => word.ends_with(".glb")).join(" ") == files
-  expect desk.app.wants_print and desk.app.planned.report.has("Total: {totals}")
+  expect desk.app.wants_print and desk.app.editor.planned.report.has("Total: {totals}")
 }
 
 test "s shows one side, with the structures that have none, and only those are marked" {
@@ -59,7 +59,7 @@ test "a combined model may bring along a structure of the other side, and the li
   var desk = thorax(middle_lobe_model: "both.glb,0,34,Middle lobe (right); Lingula (left)")
   _ = desk.press("ssip")
   expect_list(desk, "both.glb lv.glb sup_r.glb", "3 files, 5,234 polygons")
-  expect desk.app.planned.text()
+  expect desk.app.editor.planned.text()
     .ends_with("Not selected, but in these files (1):\n  Lingula (left): in both.glb\n")
 }
 

@@ -57,7 +57,7 @@ test "the hint, the counts and then the level give way to a search, only as far 
 test "a search takes her letters even if the screen has no room to show it" {
   var desk = Desk.new((each(0, 2, 20), each(0, 1, 24)))
   _ = desk.press("/sciatic\ri")
-  expect desk.app.planned.report.join("\n") == report_after("/sciatic\ri")
+  expect desk.app.editor.planned.report.join("\n") == report_after("/sciatic\ri")
 }
 
 test "she can keep typing a search after the pane is resized" {

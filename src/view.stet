@@ -4,6 +4,7 @@ import extra/term_ui as ui
 import extra/tui { Run, Style }
 import ./app { App }
 import ./browser { Axis }
+import ./editor { Editor }
 import ./outline { Line, Outline }
 import ./planned_shot { PlannedShot }
 import ./report
@@ -52,7 +53,7 @@ pub fn show(edit app: App) {
 
     ui.column(width: :fill, () => {
       structure_panel(edit app)
-      asset_panel(app.planned.value, edit app.preview_column)
+      asset_panel(app.editor.planned.value, edit app.screen.preview_column)
     })
   })
 
@@ -61,18 +62,18 @@ pub fn show(edit app: App) {
   save_key(edit app)
   print_key(edit app)
   if ui.is_pressed(:char('q'), help: "quit") {
-    if app.has_work_to_lose() { app.is_confirming_quit = true } else { ui.quit() }
+    if app.has_work_to_lose() { app.screen.is_confirming_quit = true } else { ui.quit() }
   }
 
   notice_line(app)
-  if app.is_typing { ui.label("") } else { ui.key_help() }
-  if app.is_confirming_quit { quit_dialog(edit app) }
+  if app.screen.is_typing { ui.label("") } else { ui.key_help() }
+  if app.screen.is_confirming_quit { quit_dialog(edit app) }
 }
 
 fn detail_and_undo_keys(edit app: App) {
   // d and u reach the code that's proved for them.
-  claim not ui.is_pressed(:char('d')) returned true or App.next_lod called
-  claim not ui.is_pressed(:char('u')) returned true or App.undo called
+  claim not ui.is_pressed(:char('d')) returned true or Editor.next_lod called
+  claim not ui.is_pressed(:char('u')) returned true or Editor.undo called
 
   if ui.is_pressed(:char('d'), help: "detail") { app.next_lod() }
   if ui.is_pressed(:char('u'), help: "undo") { app.undo() }
@@ -113,7 +114,7 @@ fn print_key(edit app: App) {
 
   if not ui.is_pressed(:char('p'), help: "print") { return }
   if not app.prepare_to_print() {
-    app.is_confirming_quit = false  // The question would keep w from overwriting.
+    app.screen.is_confirming_quit = false  // The question would keep w from overwriting.
     return
   }
 
@@ -129,7 +130,7 @@ fn quit_dialog(edit app: App) {
     if ui.is_pressed(:char('y'), help: "quit") { ui.quit() }
     print_key(edit app)
     if ui.is_pressed(:escape, help: "go back") or ui.is_pressed(:char('n')) {
-      app.is_confirming_quit = false
+      app.screen.is_confirming_quit = false
     }
 
     ui.key_help()
@@ -149,7 +150,7 @@ fn settings_line(edit app: App) {
 
     // The settings give way to a search, or else to the flag, from the right, until it has room.
     // With no search, its label still takes a column.
-    has_search = app.is_typing or not app.browser.search_text.is_empty()
+    has_search = app.screen.is_typing or not app.browser.search_text.is_empty()
     var room = columns - settings.sum(setting => settings_gap + setting.size)
     needed = if has_search { min_search_columns } else { 1 + flag_columns }
     while (has_search or is_unsaved) and room < needed and settings.pop() is some(hidden) {
@@ -162,7 +163,7 @@ fn settings_line(edit app: App) {
     if has_flag { room -= flag_columns }
 
     ui.row(gap: settings_gap, () => {
-      if app.is_typing { search_input(edit app) } else { search_label(edit app, room) }
+      if app.screen.is_typing { search_input(edit app) } else { search_label(edit app, room) }
       for setting in settings { ui.label(setting) }
       if has_flag { ui.label(unsaved_flag, style: warning) }
     })
@@ -185,7 +186,7 @@ fn search_label(edit app: App, columns: Int) {
   if ui.is_pressed(:escape) { app.browser.search_for("") }
   if ui.is_pressed(:char('/')) {
     app.browser.search_for("")
-    app.is_typing = true
+    app.screen.is_typing = true
     ui.focus("search")
   }
 }
@@ -206,11 +207,11 @@ fn search_input(edit app: App) {
   // The focus only arrives after the input is first drawn, so wait for it to come and go.
   has_focus = ui.has_focus("search")
   has_lost_focus = ui.has_changed("search focus", "{has_focus}") and not has_focus
-  if is_canceled or has_lost_focus { app.is_typing = false }
+  if is_canceled or has_lost_focus { app.screen.is_typing = false }
 }
 
 fn notice_line(app: App) {
-  if app.is_typing {
+  if app.screen.is_typing {
     return ui.label("Enter goes to what's found. Esc clears the search.", style: muted)
   }
 
@@ -263,16 +264,16 @@ fn tree_panel(edit app: App, axis: Axis) {
   }
 
   // A key in a tree marks what's on show, in the one way that `mark_branch` proves.
-  claim never uses App.mark_structure
+  claim never uses Editor.mark_structure
   claim pressed_mark called
-  claim after pressed_mark returned some(mark) { App.mark_branch(_, mark) called }
+  claim after pressed_mark returned some(mark) { Editor.mark_branch(_, _, mark) called }
 
   // It gives no other mark, and uses the side and the search that she was looking at.
-  claim before App.mark_branch(marked, mark) {
+  claim before Editor.mark_branch(_, looked_at, mark) {
     last pressed_mark returned some(pressed)
       and mark == pressed
-      and marked.browser.side == old app.browser.side
-      and marked.browser.search_text == old app.browser.search_text
+      and looked_at.side == old app.browser.side
+      and looked_at.search_text == old app.browser.search_text
   }
 
   studio = copy app.shot().studio  // This copies only the pointer.
@@ -286,7 +287,7 @@ fn tree_panel(edit app: App, axis: Axis) {
     moved_to = ui.list(axis.name, lines.size, at, row => ui.row(gap: 1, () => {
       structures = listed[lines[row].branch]
       title = branch_title(lines[row], outline, hierarchy)
-      mark_box(structures, app.planned.shot.selection.marks)
+      mark_box(structures, app.editor.shot().selection.marks)
       ui.label(title, style: Style { dim: structures.is_empty() }, width: :fill)
       ui.label("{structures.size}", style: muted)
     }))
@@ -307,9 +308,9 @@ fn branch_title(line: Line, outline: Outline, hierarchy: Tree) -> Text {
 
 fn structure_panel(edit app: App) {
   // A key here marks at most one structure, which is on show, with that key's mark.
-  claim never uses App.mark_branch
-  claim App.mark_structure.calls.size <= 1
-  claim before App.mark_structure(_, id, mark) {
+  claim never uses Editor.mark_branch
+  claim Editor.mark_structure.calls.size <= 1
+  claim before Editor.mark_structure(_, id, mark) {
     last pressed_mark returned some(pressed)
       and mark == pressed
       and (old app).browser.shows((old app).shot().studio.value, id)
@@ -320,15 +321,15 @@ fn structure_panel(edit app: App) {
 
   // The title alone isn't enough, since two branches may have the same name.
   branches = Axis.all.map(axis => app.browser.outline(axis).current)
-  if ui.has_changed("listing", "{branches} {title}") { app.cursor = 0 }
+  if ui.has_changed("listing", "{branches} {title}") { app.screen.cursor = 0 }
 
   ui.panel(title, height: :fill, () => {
     if listed.is_empty() { ui.label("No structures here.", style: muted) }
-    app.cursor = ui.list("structures", listed.size, app.cursor, row => {
-      structure_row(listed[row], app.planned.value)
+    app.screen.cursor = ui.list("structures", listed.size, app.screen.cursor, row => {
+      structure_row(listed[row], app.editor.planned.value)
     })
 
-    if pressed_mark() is some(mark) and listed.get(app.cursor) is some(structure) {
+    if pressed_mark() is some(mark) and listed.get(app.screen.cursor) is some(structure) {
       app.mark_structure(structure, mark)
     }
   })

@@ -67,7 +67,7 @@ test "an excluded system stays out, whichever comes first" {
     "Included 36 structures. Still excluded: 4. Press c then i to include them."
   )
 
-  list = desk.app.planned.report.join("\n")
+  list = desk.app.editor.planned.report.join("\n")
   expect list == report_after("{to_knee}i{home}\t{to_nervous}x")
   expect not list.contains("nerve") and not list.contains("popliteal_bundle")
   expect list.contains("Popliteal vein (left): only in models with something excluded")
@@ -275,7 +275,7 @@ test "whatever she presses, on any screen, the printed list keeps the rules" (
   })
 
   request = Request.of(names, shot.selection.marks, shot.lod)
-  judge.expect_true_list(desk.app.planned.report, files, request)
+  judge.expect_true_list(desk.app.editor.planned.report, files, request)
 }
 
 test "/ starts a new search" {
@@ -319,7 +319,7 @@ test "opening counts the unknown names, which the top line doesn't, and no key c
   expect first_line(screen).contains("1 included, 0 excluded")
 
   _ = desk.press(each("i", "x", "c", "cu", "d"))
-  expect desk.app.planned.text().contains(
+  expect desk.app.editor.planned.text().contains(
     "  Plantaris: not in the catalog\n\nExcluded, but not in the catalog (1):\n  kneecap\n"
   )
 }
@@ -330,7 +330,7 @@ test "a level that the catalog lacks is kept, and d goes to the next coarser or 
   studio = samples.from_rows("Sacrum,no,Pelvis,Bones,", "far.glb,4,10,Sacrum\nnear.glb,1,90,Sacrum")
   var desk = Desk.with_app(App.new(studio, shot_lines.parse("a.shot", "lod {lod}")))
   expect desk.press("i").contains("   LOD {lod}   ")
-  expect desk.app.planned.text().ends_with("Not at LOD {lod} (1):\n  {file}\n")
+  expect desk.app.editor.planned.text().ends_with("Not at LOD {lod} (1):\n  {file}\n")
   expect desk.press("d").contains("   LOD {next}   ")
 }
 
@@ -359,5 +359,5 @@ test "vowel signs and numerals that she types reach the search" {
   (typed, name) = each(("कान", "Ear"), ("नाक", "Nose"), ("Ⅶ", "Facial nerve"))
   var desk = Desk.with_catalog(samples.from_rows(rows, ""))
   _ = desk.press("/{typed}\ti")
-  expect desk.app.planned.text().ends_with("Missing (1):\n  {name}: no model\n")
+  expect desk.app.editor.planned.text().ends_with("Missing (1):\n  {name}: no model\n")
 }
