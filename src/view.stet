@@ -1,4 +1,5 @@
-// What the screen shows, and what each key does.
+// Draws the screen. Each panel handles the keys that move or mark in it, and shortcuts.stet has
+// those that work in any panel.
 import unicode
 import extra/term_ui as ui
 import extra/tui { Run, Style }
@@ -8,21 +9,13 @@ import ./editor { Editor }
 import ./outline { Line, Outline }
 import ./planned_shot { PlannedShot }
 import ./report
-import ./saver { Saver }
 import ./selection { Mark }
-import ./shot_file { ShotFile }
+import ./shortcuts { is_enter_pressed, pressed_mark }
+import ./styles { muted, warning }
+import ./top_line
 import ./tree { Tree }
 
-const muted = Style { dim: true }
-const warning = Style { color: :yellow, bold: true }
 const sideways_step = 20
-
-// This is room for "/ " before a search, and the cursor after it.
-const search_margins = 3
-const min_search_columns = 20 + search_margins
-const settings_gap = 3
-const unsaved_flag = "unsaved"
-const flag_columns = settings_gap + unsaved_flag.size
 
 // This runs again after every key, so change the state only inside a handler.
 pub fn show(edit app: App) {
@@ -38,14 +31,14 @@ pub fn show(edit app: App) {
   }
 
   // Rule 12: only w and p save.
-  claim never uses files except [save_key, print_key]
+  claim never uses files except [shortcuts.save_key, shortcuts.print_key]
 
   ui.intercept_keys(_ => {
     app.start_key()
     false
   })
 
-  settings_line(edit app)
+  top_line.show(edit app)
   ui.row(height: :fill, () => {
     ui.column(width: :percent(36), () => {
       for axis in Axis.all { tree_panel(edit app, axis) }
@@ -57,69 +50,10 @@ pub fn show(edit app: App) {
     })
   })
 
-  if ui.is_pressed(:char('s'), help: "side") { app.browser.next_side() }
-  detail_and_undo_keys(edit app)
-  save_key(edit app)
-  print_key(edit app)
-  if ui.is_pressed(:char('q'), help: "quit") {
-    if app.has_work_to_lose() { app.screen.is_confirming_quit = true } else { ui.quit() }
-  }
-
+  shortcuts.handle(edit app)
   notice_line(app)
   if app.screen.is_typing { ui.label("") } else { ui.key_help() }
   if app.screen.is_confirming_quit { quit_dialog(edit app) }
-}
-
-fn detail_and_undo_keys(edit app: App) {
-  // d and u reach the code that's proved for them.
-  claim not ui.is_pressed(:char('d')) returned true or Editor.next_lod called
-  claim not ui.is_pressed(:char('u')) returned true or Editor.undo called
-
-  if ui.is_pressed(:char('d'), help: "detail") { app.next_lod() }
-  if ui.is_pressed(:char('u'), help: "undo") { app.undo() }
-}
-
-fn save_key(edit app: App) {
-  claim never uses files except [App.save]
-  claim before App.save(_) { ui.is_pressed(:char('w')) returned true }
-
-  help = if app.saver is none { "" } else { "save" }
-  if ui.is_pressed(:char('w'), help: help) { app.save() }
-}
-
-fn print_key(edit app: App) {
-  // p asks for the list, so that it can't just lose the selection, unless the shot's file stops it.
-  claim if ui.is_pressed(:char('p')) returned true {
-    app.wants_print
-      or (app.saver is not none
-        and not ShotFile.needs_restoring returned false
-        and app.notice.is_warning()
-        and ui.quit never called)
-  }
-
-  // Rule 15: it does so only once it has found the file unchanged, or has saved it.
-  claim if app.wants_print and not old app.wants_print {
-    app.saver is none or last ShotFile.needs_restoring returned false or ShotFile.save returned _
-  }
-
-  // p saves only an unsaved or deleted shot, never overwrites, and never quits with it unsaved.
-  claim never uses files except [Saver.write, ShotFile.needs_restoring]
-  claim before Saver.write(saver, shot, overwrites) {
-    ui.is_pressed(:char('p')) returned true
-      and (saver.is_unsaved(shot) or last ShotFile.needs_restoring returned true)
-      and not overwrites
-  }
-
-  claim if ui.quit called { not app.is_unsaved() }
-
-  if not ui.is_pressed(:char('p'), help: "print") { return }
-  if not app.prepare_to_print() {
-    app.screen.is_confirming_quit = false  // The question would keep w from overwriting.
-    return
-  }
-
-  app.wants_print = true
-  ui.quit()
 }
 
 fn quit_dialog(edit app: App) {
@@ -127,87 +61,9 @@ fn quit_dialog(edit app: App) {
     ui.text(
       if app.saver is none { "Your selection isn't saved." } else { "Your changes aren't saved." }
     )
-    if ui.is_pressed(:char('y'), help: "quit") { ui.quit() }
-    print_key(edit app)
-    if ui.is_pressed(:escape, help: "go back") or ui.is_pressed(:char('n')) {
-      app.screen.is_confirming_quit = false
-    }
-
+    shortcuts.answer_quit_question(edit app)
     ui.key_help()
   })
-}
-
-fn settings_line(edit app: App) {
-  included = app.shot().selection.count(:included)
-  excluded = app.shot().selection.count(:excluded)
-  is_unsaved = app.is_unsaved()
-  ui.row(padding: (1, 0), () => ui.with_size(height: :fixed(1), (columns, _) => {
-    var settings: List<Text> = [
-      if app.browser.side is some(side) { "{side.name} side" } else { "both sides" },
-      "LOD {app.shot().lod}",
-      "{included} included, {excluded} excluded",
-    ]
-
-    // The settings give way to a search, or else to the flag, from the right, until it has room.
-    // With no search, its label still takes a column.
-    has_search = app.screen.is_typing or not app.browser.search_text.is_empty()
-    var room = columns - settings.sum(setting => settings_gap + setting.size)
-    needed = if has_search { min_search_columns } else { 1 + flag_columns }
-    while (has_search or is_unsaved) and room < needed and settings.pop() is some(hidden) {
-      room += settings_gap + hidden.size
-    }
-
-    // The flag gives way only to what she has typed so far.
-    typed_columns = unicode.display_width(app.browser.search_text) + search_margins
-    has_flag = is_unsaved and (not has_search or typed_columns + flag_columns <= room)
-    if has_flag { room -= flag_columns }
-
-    ui.row(gap: settings_gap, () => {
-      if app.screen.is_typing { search_input(edit app) } else { search_label(edit app, room) }
-      for setting in settings { ui.label(setting) }
-      if has_flag { ui.label(unsaved_flag, style: warning) }
-    })
-  }))
-}
-
-fn search_label(edit app: App, columns: Int) {
-  text = app.browser.search_text
-  if text.is_empty() {
-    ui.label("/ to search", style: muted, width: :fill)
-  } else {
-    // A hint that's cut short would end in an ellipsis, as if there were more of the search.
-    with_hint = "/ {text}  (Esc clears)"
-    ui.label(
-      if unicode.display_width(with_hint) <= columns { with_hint } else { "/ {text}" },
-      width: :fill,
-    )
-  }
-
-  if ui.is_pressed(:escape) { app.browser.search_for("") }
-  if ui.is_pressed(:char('/')) {
-    app.browser.search_for("")
-    app.screen.is_typing = true
-    ui.focus("search")
-  }
-}
-
-// The input exists only while she types, so that Tab never lands where i and x would be letters.
-fn search_input(edit app: App) {
-  var typed = copy app.browser.search_text, is_done = false
-  ui.row(width: :fill, gap: 1, () => {
-    ui.label("/")
-    is_done = ui.text_input("search", edit typed, placeholder: "name, synonym or branch")
-  })
-
-  is_canceled = ui.is_pressed(:escape)
-  if is_canceled { typed.clear() }
-  if typed != app.browser.search_text { app.browser.search_for(typed) }
-  if is_done or is_enter_pressed() or ui.is_pressed(:down) { ui.focus("structures") }
-
-  // The focus only arrives after the input is first drawn, so wait for it to come and go.
-  has_focus = ui.has_focus("search")
-  has_lost_focus = ui.has_changed("search focus", "{has_focus}") and not has_focus
-  if is_canceled or has_lost_focus { app.screen.is_typing = false }
 }
 
 fn notice_line(app: App) {
@@ -222,23 +78,6 @@ fn notice_line(app: App) {
   }
 
   ui.label("Tab goes to the next panel. → opens a branch, and ← goes back.", style: muted)
-}
-
-// An Enter that she typed before the screen appeared arrives as Ctrl-J.
-fn is_enter_pressed() -> Bool {
-  ui.is_pressed(:enter) or ui.is_pressed(:char('j'), mods: :ctrl)
-}
-
-// Returns the mark whose key was pressed.
-fn pressed_mark() -> Mark? {
-  claim (result == :included) == (ui.is_pressed(:char('i')) returned true)
-  claim (result == :excluded) == (ui.is_pressed(:char('x')) returned true)
-  claim (result == :unmarked) == (ui.is_pressed(:char('c')) returned true)
-
-  if ui.is_pressed(:char('i'), help: "include") { return :included }
-  if ui.is_pressed(:char('x'), help: "exclude") { return :excluded }
-  if ui.is_pressed(:char('c'), help: "clear") { return :unmarked }
-  none
 }
 
 // Shows the mark that these structures share, or that they differ.
