@@ -8,7 +8,11 @@ import ./tree { Tree }
 pub const structures_file = "structures.csv"
 pub const models_file = "models.csv"
 
-pub type Side = left | right
+// `ending` is what a name on that side ends with.
+pub table Side | ending: Str {
+  left         | " (left)"
+  right        | " (right)"
+}
 
 // The left and right versions of a pair are two structures, such as "Femur (left)" and
 // "Femur (right)". One that isn't paired may have a side too, as "Lingula (left)" does. `regions`
@@ -94,7 +98,21 @@ pub spec fn Structure.is_called(self, name: Str) -> Bool {
     or key == spelling.key(with_side(name, :right))
 }
 
-fn with_side(name: Str, side: Side) -> Text { "{name} ({side.name})" }
+fn with_side(name: Str, side: Side) -> Text { name + side.ending }
+
+// A name's key, and the keys that it would have with each side after it.
+data NameKeys { own: Text, left: Text, right: Text }
+
+fn NameKeys.new(name: Str) -> NameKeys {
+  NameKeys {
+    own: spelling.key(name),
+    left: spelling.key(with_side(name, :left)),
+    right: spelling.key(with_side(name, :right)),
+  }
+}
+
+// Returns the side that the name itself ends in.
+fn NameKeys.side(self) -> Side? { Side.all.first_where(side => @own.ends_with(side.ending)) }
 
 pub fn parse(structures_csv: Str, models_csv: Str) -> Catalog {
   var catalog = Catalog { regions: Tree.new("Whole body"), systems: Tree.new("All systems") }
@@ -116,7 +134,11 @@ pub fn Catalog.find_all(self, name: Str) -> List<Size> {
   claim every id in result { id < @structures.size }
   claim every id, structure in @structures { result.has(id) == structure.is_called(name) }
 
-  found = [@find(name), @find(with_side(name, :left)), @find(with_side(name, :right))]
+  @find_by_keys(NameKeys.new(name))
+}
+
+fn Catalog.find_by_keys(self, keys: NameKeys) -> List<Size> {
+  found = [@by_name.get(keys.own), @by_name.get(keys.left), @by_name.get(keys.right)]
   found.filter_map(id => id)
 }
 
@@ -166,34 +188,24 @@ fn Catalog.add_structures(edit self, row: Row) {
   systems = place(edit @systems, row, "system")
   for pair_side in pair_sides(row) {
     name = if pair_side is some(known) { with_side(base_name, known) } else { base_name }
-    side = pair_side else side_in_name(name)
-    if @lists_any_of(name) { fail row.mistake("\"{base_name}\" is listed twice") }
+    keys = NameKeys.new(name)
 
-    _ = @side_keys.add(spelling.key(with_side(name, :left)))
-    _ = @side_keys.add(spelling.key(with_side(name, :right)))
-    @by_name[spelling.key(name)] = @structures.size
+    // The catalog may have this structure, a side of it, or the whole that it's a side of.
+    if not @find_by_keys(keys).is_empty() or @side_keys.has(keys.own) {
+      fail row.mistake("\"{base_name}\" is listed twice")
+    }
+
+    side = pair_side else keys.side()
+    _ = @side_keys.add(keys.left)
+    _ = @side_keys.add(keys.right)
+    @by_name[keys.own] = @structures.size
     @structures.push(Structure { name, side, synonyms, regions, systems })
   }
-}
-
-// Whether it has this structure, a side of it, or the whole that it's a side of.
-fn Catalog.lists_any_of(self, name: Str) -> Bool {
-  @find(name) is not none
-    or Side.all.any(side => @find(with_side(name, side)) is not none)
-    or @side_keys.has(spelling.key(name))
 }
 
 fn pair_sides(row: Row) -> List<Side?> {
   is_paired = row.cell("paired").to_bool() else fail row.mistake("\"paired\" has to be yes or no")
   if is_paired { [Side.left, Side.right] } else { [none] }
-}
-
-// A structure that isn't paired is on one side if its name ends in that side.
-fn side_in_name(name: Str) -> Side? {
-  key = spelling.key(name)
-  if key.ends_with(" (left)") { return :left }
-  if key.ends_with(" (right)") { return :right }
-  none
 }
 
 // Adds a cell's paths, such as "Leg/Thigh; Leg/Knee", and returns the branches along them.
@@ -237,6 +249,7 @@ fn Catalog.read_model(self, row: Row) -> Model {
 }
 
 fn Catalog.explain_unknown(self, name: Str) -> Text {
-  if @find("{name} (left)") is none { return "\"{name}\" isn't a name in {structures_file}" }
-  "\"{name}\" needs a side, as in \"{name} (left)\""
+  example = with_side(name, :left)
+  if @find(example) is none { return "\"{name}\" isn't a name in {structures_file}" }
+  "\"{name}\" needs a side, as in \"{example}\""
 }
