@@ -29,23 +29,27 @@ pub fn Keywords.new(structure: Structure, studio: Catalog) -> Keywords {
   }
 
   // Leaving out just the apostrophes lets "doie" find "Patte-d'oie". ʼ goes in a step of its own,
-  // so that "arcys" finds "dʼArcy's" too.
+  // so that "arcys" finds "dʼArcy's" too. This text isn't folded yet, so each kind has to be
+  // named. The rarer kinds, such as ʻ, only divide a word into parts.
   written = names.join(" ")
   closed_up = written.replace("'", "").replace("’", "")
   var texts: List<Text> = [written, closed_up, closed_up.replace("ʼ", "")]
   texts.dedup()
 
-  words = tidied(texts.join(" "))
-  var text = " " + words.replace("-", " ")
-  for word in words.words() {
-    if word.has('-') { text.add(bare_keyword(word)) }
-  }
+  var text = ""
+  for_each_word(texts.join(" "), word => {
+    text.add(word.bare)
+    for part in word.parts[1..] { text.add(part) }  // The first part begins the bare spelling.
+  })
 
-  Keywords { text }
+  // A copy has no spare room, so the keywords lie closer together and are quicker to search.
+  Keywords { text: copy text[..] }
 }
 
 pub fn Query.new(typed: Str) -> Query {
-  Query { words: tidied(typed).words().map(word => Word.new(word)) }
+  var words = List<Word>()
+  for_each_word(typed, word => words.push(word))
+  Query { words }
 }
 
 pub fn Query.matches(self, keywords: Keywords) -> Bool {
@@ -55,39 +59,42 @@ pub fn Query.matches(self, keywords: Keywords) -> Bool {
   })
 }
 
-fn Word.new(word: Str) -> Word {
-  Word { parts: word.split('-').map(part => " {part}"), bare: bare_keyword(word) }
-}
-
-fn bare_keyword(word: Str) -> Text { " " + word.replace("-", "") }
-
-// Returns just the folded words, with a space between them, and a hyphen between a word's parts.
-// So "T.M.J. (left)" becomes "t-m-j left".
-fn tidied(text: Str) -> Text {
-  var words = "", previous: Char? = none, gap = ""
+// Passes on each word of the text, folded. It refills one Word and makes no list of them, because
+// all the names in the catalog go through here before the screen appears.
+fn for_each_word(text: Str, visit: fn(Word)) {
+  var word = Word { parts: [], bare: " " }, previous: Char? = none, gap = ""
   for char in folded(text).chars {
     if not is_in_word(char) {
       gap.push_char(char)
       continue
     }
 
-    if previous is some(before) {
-      if separates(before, gap, char) {
-        words.push(' ')
-      } else if not gap.is_empty() {
-        words.push('-')
-      }
+    if previous is some(before) and separates(before, gap, char) {
+      visit(word)
+      word.clear()
     }
 
-    words.push_char(char)
+    word.add(char, starts_part: not gap.is_empty())
     previous = char
     gap.clear()
   }
 
-  words
+  if previous is not none { visit(word) }
 }
 
-// Whether two characters, with `gap` between them, are in different words.
+fn Word.add(edit self, char: Char, starts_part: Bool) {
+  if starts_part or @parts.is_empty() { @parts.push(" ") }
+  @parts[@parts.size - 1].push_char(char)
+  @bare.push_char(char)
+}
+
+fn Word.clear(edit self) {
+  @parts.clear()
+  @bare.truncate(1)
+}
+
+// Whether two characters, with `gap` between them, are in different words. The text is folded by
+// now, which has made every kind of apostrophe a straight one.
 fn separates(before: Char, gap: Str, after: Char) -> Bool {
   // This lets "head" find "①Head".
   if unicode.category(before) is :other_number and unicode.category(after) is not :other_number {
@@ -104,17 +111,17 @@ fn separates(before: Char, gap: Str, after: Char) -> Bool {
 fn is_in_word(char: Char) -> Bool {
   unicode.is_letter(char)
     or unicode.category(char) is :decimal_number | :letter_number | :other_number
-    or is_mark(char)
+    or is_combining_sign(char)
 }
 
-// A mark goes on a letter, as a vowel sign or an accent does.
-fn is_mark(char: Char) -> Bool {
+// A combining sign goes on a letter, as a vowel sign or an accent does.
+fn is_combining_sign(char: Char) -> Bool {
   unicode.category(char) is :nonspacing_mark | :spacing_mark | :enclosing_mark
 }
 
-// Hebrew and Arabic vowel points count as accents. Other scripts' marks are part of the spelling.
+// Hebrew and Arabic vowel points count as accents. Other scripts' signs are part of the spelling.
 fn is_accent(char: Char) -> Bool {
-  is_mark(char)
+  is_combining_sign(char)
     and unicode.script(char) is :inherited | :common | :cyrillic | :coptic | :hebrew | :arabic
 }
 

@@ -193,6 +193,12 @@ test "a hyphenated word's part is found without its apostrophes" {
   expect finds("doie", each("Patte-d'oie", "Patte-dʼoie")) and finds("arcys", "dʼArcy's")
 }
 
+test "every kind of apostrophe divides a word into parts, as a straight one does" {
+  apostrophe = each("’ʼʻ‘′＇".char_list())
+  expect folded("{apostrophe}") == "'"
+  expect finds(each("oie", "doie"), "d{apostrophe}oie") and finds("t12", "T1{apostrophe}2")
+}
+
 test "every numeral finds itself" {
   for char in chars_with("Number") {
     expect finds("{char}", "Q {char}") and finds("q{char}x", "Q{char}x")
@@ -239,9 +245,9 @@ test "a Roman numeral finds those that it begins, and a nukta has to match" {
   expect found("फेफड़ा", studio) == ["Lung"] and found("फेफडा", studio).is_empty()
 }
 
-fn marks_of(script: Str) -> List<Char> {
-  marks = Set.of(chars_with("Mark"))
-  chars_with(script).filter(char => marks.has(char))
+fn signs_of(script: Str) -> List<Char> {
+  signs = Set.of(chars_with("Mark"))
+  chars_with(script).filter(char => signs.has(char))
 }
 
 const scripts_with_vowel_signs = "Devanagari Bengali Gurmukhi Gujarati Oriya Tamil Telugu Kannada"
@@ -251,7 +257,7 @@ test "every sign of these scripts belongs to its word, and has to match" {
   script = each(scripts_with_vowel_signs.words().map(word => Text(word)))
   letters = chars_with(script).filter(char => unicode.is_letter(char))
   (first, second) = (letters[14], letters[15])
-  for sign in marks_of(script) {
+  for sign in signs_of(script) {
     word = "{first}{sign}{second}"
     expect finds(word, word) and finds("{first}{sign}", word)
     expect not finds("{second}", word) and not finds("{first}{second}", word)
@@ -270,7 +276,7 @@ test "no accent, or Hebrew or Arabic point, has to match or splits a word" {
   )
 
   // Greek's lowered iota counts as that letter.
-  for accent in marks_of(script).filter(mark => mark != '\u{345}') {
+  for accent in signs_of(script).filter(sign => sign != '\u{345}') {
     (word, plain) = ("{first}{accent}{second}", "{first}{second}")
     expect finds(word, plain) and finds(plain, word) and not finds(second, word)
   }
