@@ -40,7 +40,9 @@ pub type App {
   }
 
   // Only a save changes what counts as saved.
-  claim every method except [save, prepare_to_print] { identical(@saver, old @saver) }
+  claim every method {
+    ShotFile.save returned _ or identical(@saver?.saved, old @saver?.saved)
+  }
 
   // Only d changes the level of detail.
   claim every method except [next_lod] { @editor.planned.shot.lod == old @editor.planned.shot.lod }
@@ -92,6 +94,7 @@ pub fn App.undo(edit self) { @notice = @editor.undo() }
 
 pub fn App.save(edit self) {
   // It writes the current shot. Her marks and her steps to undo stay as they are, even if it fails.
+  claim never uses files except [Saver.write]
   claim before Saver.write(_, shot, _) { identical(shot, (old self).shot()) }
   claim identical(@editor, old @editor)
 
@@ -107,7 +110,6 @@ pub fn App.save(edit self) {
 pub fn App.prepare_to_print(edit self) -> Bool {
   claim before Saver.write(_, shot, _) { identical(shot, (old self).shot()) }
   claim identical(@editor, old @editor)
-  claim ShotFile.save returned _ or identical(@saver?.saved, old @saver?.saved)
   claim result or (old self).is_unsaved() or not @notice.offers_overwrite()
 
   edit saver = @saver else return true

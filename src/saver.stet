@@ -20,6 +20,8 @@ pub fn Saver.is_unsaved(self, shot: Shot) -> Bool {
 }
 
 pub fn Saver.save(edit self, shot: Shot, overwrites: Bool) -> Notice {
+  claim before Saver.write(_, _, is_forced) { is_forced == overwrites }
+
   @write(shot, overwrites) catch problem { return :not_saved(problem) }
   if overwrites { :overwritten } else { :saved }
 }

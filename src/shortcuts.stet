@@ -8,6 +8,10 @@ import ./shot_file { ShotFile }
 
 // The help line lists the keys in this order.
 pub fn handle(edit app: App) {
+  // Of these keys, only u changes her marks.
+  claim app.shot().selection == (old app).shot().selection
+    or ui.is_pressed(:char('u')) returned true
+
   search_keys(edit app)
   side_key(edit app)
   detail_and_undo_keys(edit app)
