@@ -1,14 +1,42 @@
 # Anatomy Model Picker
 
-Browses a studio's anatomical models by body region and by organ system at once, and prints a shot's asset list with nothing doubled.
+The picker helps an animator find the model files that a shot needs, among a studio's thousands. You browse the studio's catalog in a terminal, by body region and by organ system at once, and mark structures as included or excluded. The picker then prints the files that cover your selection, with nothing doubled, and says what's missing.
 
-    stet build
-    tmp/main sample                      # The list is printed when you press p.
-    tmp/main sample > list.txt           # The screen still appears, and the list goes to the file.
-    tmp/main sample knee.shot            # Opens a saved shot, or starts one.
-    tmp/main sample knee.shot --print    # Prints its list at once, and needs no terminal.
+## Getting a shot's list
+Run these commands in this folder. They build the picker, and start a new shot called knee.shot with the catalog in sample/.
 
-The two trees are on the left. The panel at the top right has the structures that are under both the current region and the current system, and the one below it has the list as it will be printed.
+    stet build -o tmp/picker
+    export PATH="$PWD/tmp:$PATH"
+    picker sample knee.shot
+
+To choose a left knee's ligaments and veins without its nerves:
+1. Type `/left knee lig` to search, and then press Tab and `i` to include all that's found.
+2. Type `/left knee vein`, and then press Tab and `i`.
+3. Type `/nervous`, and then press Tab and `x` to exclude the nerves.
+4. Press `d` for the next level of detail (LOD), and then `p`.
+
+The picker saves knee.shot, quits and prints this list:
+
+    File                             LOD  Polygons  Contains
+    great_saphenous_vein_l_lod0.glb    0    14,400  Great saphenous vein (left)
+    knee_ligaments_l_lod1.glb          1     5,600  Anterior cruciate ligament (left); Posterior cruciate ligament (left); Tibial collateral ligament (left); Fibular collateral ligament (left); Patellar ligament (left)
+    Total: 2 files, 20,000 polygons
+
+    Missing (2):
+      Anterolateral ligament (left): no model
+      Popliteal vein (left): only in models with something excluded
+
+    Not at LOD 1 (1):
+      great_saphenous_vein_l_lod0.glb
+
+Now that knee.shot exists, this prints the same list at once, and needs no terminal:
+
+    picker sample knee.shot --print
+
+To send the list to a file, add `> list.txt` to either command. The first one still shows its screen. If you leave out the shot, as in `picker sample`, nothing is saved.
+
+## The screen and its keys
+The trees of regions and systems are on the left. The panel at the top right has the structures that are under both the current region and the current system, and the one below it has the list as it will be printed.
 
 | Key | What it does |
 |-|-|
@@ -19,7 +47,7 @@ The two trees are on the left. The panel at the top right has the structures tha
 | / | Searches names, synonyms and branches, as in `left acl` or `knee lig`. You may put in or leave out hyphens, full stops and apostrophes, so `tmj` finds `T.M.J.` and `ilio-tibial` finds `Iliotibial`. `Ⅶ` is the same as `VII`, and `L₅` as `L5`. Accents and Hebrew and Arabic vowel points are ignored, but vowel signs, as in `कान`, have to match. Enter goes to what's found, and Esc clears it |
 | s | Shows both sides, the left or the right |
 | d | Goes to the next level of detail |
-| u | Undoes the last change to the selection |
+| u | Undoes the last change to your marks. It leaves the level alone |
 | w | Saves the shot, if you named a file for it |
 | p | Saves the shot if it's unsaved or its file was deleted, prints the list and quits |
 | q | Quits without saving or printing |
@@ -30,20 +58,6 @@ Keys do the same however fast you type them, within these limits of a terminal:
 - Until the screen first appears, the terminal handles Backspace itself, and erases the key before it.
 
 `[+]` is included, `[x]` is excluded and `[~]` is a mix. Including a branch leaves its exclusions in place. To lift one, clear it, or include that one structure.
-
-For a left knee's ligaments and veins without its nerves, type `/left knee lig` Tab `i`, then `/left knee vein` Tab `i`, then `/nervous` Tab `x`, and then `d` and `p`:
-
-    File                             LOD  Polygons  Contains
-    great_saphenous_vein_l_lod0.glb    0    14,400  Great saphenous vein (left)
-    knee_ligaments_l_lod1.glb          1     5,600  Anterior cruciate ligament (left); Posterior cruciate …
-    Total: 2 files, 20,000 polygons
-
-    Missing (2):
-      Anterolateral ligament (left): no model
-      Popliteal vein (left): only in models with something excluded
-
-    Not at LOD 1 (1):
-      great_saphenous_vein_l_lod0.glb
 
 ## Saved shots
 `picker CATALOG SHOT` keeps your marks and level in the file SHOT. It's UTF-8 text that you can also write by hand, with its lines in any order:
@@ -58,7 +72,9 @@ For a left knee's ligaments and veins without its nerves, type `/left knee lig` 
 - **Synonyms don't count, and a renaming is never guessed.** If the catalog renames something that you excluded, it isn't excluded under its new name until you mark it again.
 - A name that the catalog doesn't have stays in the shot, and applies again if the catalog regains it. Meanwhile the list has it under "Missing", or under "Excluded, but not in the catalog". To drop one, edit the file.
 
-The top line says "unsaved" while your marks or level differ from those last opened or saved. If a save fails, the picker stays open and says why. It also fails if the file has appeared or changed since you opened or saved it, and then w, as the very next key, overwrites it. A save writes a hidden file beside the shot and renames it, so you need to be able to write in that folder, and a crash may leave a hidden file there.
+The top line says "unsaved" while your marks or level differ from those last opened or saved. Otherwise q quits without a warning, even if the file has been edited or deleted meanwhile.
+
+If a save fails, the picker stays open and says why. It also fails if the file has appeared or changed since you opened or saved it, and then w, as the very next key, overwrites it. A save writes a hidden file beside the shot and renames it, so you need to be able to write in that folder, and a crash may leave a hidden file there.
 
 With nothing unsaved, p looks at the file before it prints:
 
@@ -73,6 +89,7 @@ With nothing unsaved, p looks at the file before it prints:
 
 ## Take care
 - **A quick `ww` overwrites** someone else's change to the shot before you can read the warning.
+- **Another program's change can be lost** if it comes in the instant before a save replaces the file. Two pickers take turns to save.
 - **A save breaks hard links.** The file's other names keep the old text. Symbolic links are followed.
 - **An exclusion without a side is saved only for the sides that exist.** If the catalog has only `Plantaris (left)`, `exclude Plantaris` is saved as `exclude Plantaris (left)`, and a right one that's added later isn't excluded.
 - **The catalog is read only at the start.** If it changes, p still prints from the old one, so quit and reopen.
@@ -118,70 +135,23 @@ To list a structure that's on one side only, set `paired` to `no`, and end its n
 Structures mustn't overlap each other. If one has parts, as the quadriceps does, make it a branch, and list its parts in its combined model. The picker takes the catalog's word for what's in a file, and doesn't open it.
 
 ## What's proved
-These rules hold for any catalog. Four gaps apply to all of them:
-- **The steps around the proved code are only tested.** Those are reading and writing the files' text, passing on what was read, drawing the screen, and turning the chosen files and the reasons into the lines that you read.
-- **Which spellings count as the same name is only tested.**
-- **That w, u, d, p and typing a search do anything at all is only tested.** The rules say what happens when they do.
-- **A panic isn't ruled out.** After one, the screen goes back to how it was before that key.
+`stet prove` checks these rules for every catalog, shot and key.
 
-**The list.** After any keys, its files are worked out from your current marks, level and `use` lines. Even if there were too many combinations to try:
-- No structure is in two of the chosen files.
-- No chosen file has anything that's excluded, and each has something that's included.
-- The missing structures are exactly those that are included and in no chosen file, each once.
-- Every model of a missing structure has something excluded, or overlaps a chosen file.
-- The total is the sum of the chosen files' polygons.
-- The reason that's worked out for a missing structure is true.
+- **The list** is worked out from your current marks, level and `use` lines. No structure is in two of its files, and each file has something included and nothing excluded. The total is the sum of their polygons. What's missing is exactly what's included and in no file, with a true reason, and no model of it could be added. All of that holds even if there were too many combinations to try.
+- **A file that you ask for** is chosen unless one of the four reasons above applies. The check for unused files finds exactly those that aren't on the list that it's given, each with a true reason.
+- **Marking** in a tree gives the key's mark to exactly the structures on show, except that i leaves exclusions in place. Among the structures, it changes at most one, which is on show. Only i, x, c and u change your marks, and only d changes the level. Each change by i, x or c adds one step to undo, and u restores the last step exactly. A new search moves both trees to their roots.
+- **Opening a shot** gives just its marks and its level, or else the catalog's finest. Nothing that it excludes by name is in a chosen file. Its `use` lines and unknown names are kept, and no key changes them.
+- **A save** sets out to write all of those, with lines that give the same marks and level again, and counts only if it succeeds. Only w and p save, and p never asks for an overwrite. q alone never quits with an unsaved shot or, if you named none, with anything marked.
+- **Printing** happens at most once and never after an interruption, and gives the list that you ended with. p always asks for that list or reports a problem with the shot's file. It asks only once it has saved that file or found it unchanged. `--print` prints the shot that it opened, and writes no file.
+- **An accepted catalog** has no name or file twice, even once with a side and once without. Each model has one or more known structures, none twice, and each structure is on the side that its name ends in.
 
-It prints the list that you ended with, or with `--print` the one that it opened. It prints at most once, and never after an interruption. That no other list is better is only tested.
+## What's only tested
+`stet test --scripts` checks the rest. It compares generated sessions with a plain twin of the picker, interrupts saves on a simulated disk, and runs the built program on 9,600 structures and over 30,000 files. Only those and the other tests cover:
 
-**Marking.**
-- In a tree, i, x and c mark exactly the structures that are on show: those under both the region and the system, on the chosen side and found by the search. But i leaves exclusions in place, and only c or an undo lifts one there.
-- Among the structures, a key marks at most one, which is on show, and changes no other.
-- So with one side chosen, i, x and c never change the mark of a structure that's on the other.
-- Only i, x, c and u change your marks. Each change by i, x or c adds one step to undo, and u restores the last step's marks exactly.
-- It starts with nothing to undo, and with only the shot's marks, at the shot's level or else the catalog's finest. Only d changes the level, and that's not a step to undo.
-- A new search moves both trees to their roots.
-- q alone never quits with an unsaved shot or, without SHOT, with anything marked. p asks for the list, or else reports a problem with the shot's file. It always asks if it finds that file unchanged.
+- **Reading and writing.** That's the text of the files, the screen and the printed list, passing the right values to and from the proved code, accepting a good catalog, the exit codes and putting the terminal back. So it's only tested that a reopened shot prints the same list, that "earlier" follows the order of your `use` lines, and that each of their files is printed as either used or unused.
+- **Matching.** That's which spellings are the same name, what a search finds, and which branches a structure is under.
+- **The keys.** That's whether a key reaches its handler, however fast you type, and where the cursor goes. Once they arrive, u and p are proved to act, and d to reach the code for the next level. It's only tested which level that gives, that w, s, q, a search or marking one structure does anything at all, that p closes the screen, and that your steps to undo survive other keys. The page keys, clicks and the wheel have only a few cases.
+- **The shot's file.** That's whether a save notices someone else's change, when w overwrites, that p never takes an untouched file for a changed one, what happens with a pipe, and that a failed or interrupted save leaves a whole file.
+- **That no other list is better.** Tests try every set of files on small catalogs. Nothing checks how near a large catalog's list is to the best.
 
-Which words match a search, which branches a structure is under, which panel gets a key, where the cursor is, and which level comes next are only tested. So is that your steps to undo survive other keys, such as the arrows.
-
-**Saved shots.**
-- A structure opens as excluded if any line excludes it, and otherwise as included if any line includes it. So nothing that's excluded by name is in a chosen file.
-- Each name that the catalog lacks is kept, as an exclusion if any line excludes it, and no key changes those names.
-- What a save sets out to write gives exactly your marks and level again with the same catalog, and has all the names that the catalog lacks.
-- A save leaves your marks and your steps to undo alone, and the shot counts as saved only if writing it succeeded.
-- Only w and p save, and `--print` writes no file. p saves only a shot that's unsaved or that it found deleted, never asks for an overwrite, and never quits with the shot unsaved.
-- With SHOT, p asks for the list only once it has saved the file or found it unchanged. Unless you opened a pipe, "unchanged" means that it has just read the same bytes as before, or that there was no file and still is none.
-- With nothing unsaved, p never offers an overwrite.
-
-"Unsaved" means that you've changed your marks or level since you last opened or saved the shot. If you haven't, q quits without a warning, even if the file has been edited or deleted meanwhile.
-
-Noticing at a save that someone else has changed the file, that p never takes an untouched file for a changed one, what it does with a pipe, when w overwrites, and that a failed or interrupted save leaves a whole file are only tested. So are the order and spelling of the names that the catalog lacks, and that a reopened shot prints the same list. Two pickers take turns to save, but another program's change in the instant before the file is replaced can be lost.
-
-**Files that you ask for.**
-- Each one that the catalog has is among the chosen files, unless it has something excluded, has nothing included, or shares a structure with a chosen file that you asked for earlier.
-- The check for unused files picks out exactly those that aren't on the list that it's given, each with a true reason. That it's given your list is only tested, and so it's only tested that a file is printed either on the list or under "Asked for, but not used", and never both.
-- Opening keeps each file that you ask for, once, and adds none. No key changes them, and a save sets out to write them all.
-
-That "earlier" follows the order of the shot's lines, and that the other files are the best that fit, are only tested. So is that a shot with no `use` line prints and saves as it did before there were such lines.
-
-**The catalog.** In one that's accepted:
-- No two structures or files have the same name, and no structure's name is another's with `(left)` or `(right)` after it.
-- Each model has at least one structure, all of them known and none twice.
-- A structure is on the side that its name ends in, and on neither if it ends in neither.
-
-That a good catalog is accepted is only tested. Nothing notices one structure that's listed under two different names.
-
-## What's tested
-- src/keys.tests presses generated keys on generated catalogs, in the program and in a plain twin that keeps its own marks, level, history and position. After each key it compares all four panels. It does the same on generated shots, with and without `use` lines, whose file others change or delete meanwhile, and there it also compares the file, and reopens it after each w that saves and each p that prints. Page Up, Page Down and clicks have only a few cases, in src/view.tests, and nothing checks where the mouse wheel goes.
-- src/judge.tests checks every line of a list, and that it's the best, by trying every set of files around those that you asked for. That's on catalogs of up to 8 structures and 7 files. The search by itself is also tried on tangles of 18 files.
-- src/planner.tests checks that a list whose search was cut short is no worse than one with no search, and that no model would improve it by replacing its structures' own files.
-- src/typing.tests sends the whole program the same keys one at a time, in bursts and all at once, and compares the screen, the list and the shot's file. That speed makes no difference isn't proved.
-- src/search.tests tries apostrophes at each place in a word, in names, synonyms and branches. It also tries every way to punctuate a short name against every way to punctuate a search for it. It checks that no letter or numeral in Unicode is dropped from a search, and tries every sign of twenty scripts inside a word.
-- src/view.tests checks that a search of up to 20 characters is seen whole on 40 to 80 columns, after each letter and after Enter.
-- src/main.tests checks the exit codes, that the terminal is put back, and the line that's given for text that isn't UTF-8.
-- src/shots.tests runs the whole program on a simulated disk. Before each file operation of a save, it tries a kill, SIGTERM, a power cut, a failing disk and a second picker's save.
-- test/pipes.py presses p in the built program on shots that are pipes.
-- test/large.py runs the built program on 9,600 structures and over 30,000 files, and checks the rules on what it prints. It also saves and reopens a shot that has all of them, and 50,000 unknown names. It does that with no `use` lines, with some, and with one for every file and for 50,000 that the catalog lacks. Nothing checks how near those lists are to the best.
-
-Indexes and arithmetic that the compiler can't prove safe are checked at run time.
+Nothing notices one structure that's listed under two different names. Nor is a panic ruled out, since indexes and arithmetic that the compiler can't prove safe are checked at run time. If a key causes one, the screen goes back to how it was before that key.
