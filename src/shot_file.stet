@@ -71,15 +71,25 @@ pub fn ShotFile.needs_restoring(self) -> Bool {
 // Replaces the whole file, or else fails with a Problem. A file that was deleted is simply made
 // again. With `overwrites`, it replaces someone else's work too.
 pub fn ShotFile.save(edit self, lines: ShotLines, overwrites: Bool) {
-  contents = lines.text().into_bytes()
-  io.update(@path, wait: max_wait, found => {
-    if not overwrites and found is some(theirs) and not @seen.had(theirs) { fail @seen.conflict() }
-    copy contents
-  }) catch io.Error(error) {
+  @write(lines.text().into_bytes(), overwrites) catch io.Error(error) {
     fail Problem.unwritable(error)
   }
+}
 
-  @seen = :file(Frozen.of(contents))  // `io.update` refuses a stream.
+fn ShotFile.write(edit self, take bytes: List<u8>, overwrites: Bool) {
+  contents = Frozen.of(bytes)
+  next = @seen.updated(@path, contents)
+  io.update(@path, wait: max_wait, found => {
+    if not overwrites and found is some(theirs) and not @seen.had(theirs) { fail @seen.conflict() }
+    copy contents.value
+  })
+
+  @seen = next
+}
+
+// A file stays a file, and a stream becomes one if it has gone.
+fn Seen.updated(self, path: Path, take contents: Frozen<List<u8>>) -> Seen {
+  if self is :stream(_) and is_stream(path) { :stream(contents) } else { :file(contents) }
 }
 
 fn Seen.had(self, contents: [u8]) -> Bool {

@@ -1,5 +1,5 @@
 #!/usr/bin/env python3
-"""Presses p in the built program, PROGRAM, on shots that are pipes, which can't be read twice."""
+"""Runs the built program, PROGRAM, on shots that are pipes, which can't be read twice."""
 import os
 import signal
 from pathlib import Path
@@ -8,6 +8,14 @@ from terminal import Picker
 
 SHOT = b"include Sacrum\n"
 TOTAL = "Total: 1 file, 9 polygons"
+
+
+def open_named_pipe(shot):
+    os.mkfifo(shot)
+    picker = Picker("studio", shot)
+    Path(shot).write_bytes(SHOT)
+    picker.wait_for_screen()
+    return picker
 
 
 def check_unnamed_pipe():
@@ -22,10 +30,7 @@ def check_unnamed_pipe():
 
 
 def check_named_pipe(shot, is_removed):
-    os.mkfifo(shot)
-    picker = Picker("studio", shot)
-    Path(shot).write_bytes(SHOT)
-    picker.wait_for_screen()
+    picker = open_named_pipe(shot)
     if is_removed:
         os.remove(shot)
     assert TOTAL in picker.finish("p")
@@ -33,13 +38,18 @@ def check_named_pipe(shot, is_removed):
 
 
 def check_pipe_is_never_saved(shot):
-    """ShotFile.save relies on this: whatever it has saved is a file."""
-    os.mkfifo(shot)
-    picker = Picker("studio", shot)
-    Path(shot).write_bytes(SHOT)
-    picker.wait_for_screen()
+    picker = open_named_pipe(shot)
     assert picker.finish("cwwpqy") == ""
     assert Path(shot).is_fifo()
+
+
+def check_pipe_replaced_by_looping_link(shot):
+    picker = open_named_pipe(shot)
+    os.remove(shot)
+    os.symlink(shot, shot)
+    picker.press("w")
+    picker.wait_for_screen("invalid")
+    assert picker.finish("q") == ""
 
 
 def check_file_replaced_by_pipe(shot):
@@ -60,6 +70,7 @@ def main():
     check_named_pipe("kept.shot", is_removed=False)
     check_named_pipe("removed.shot", is_removed=True)
     check_pipe_is_never_saved("unsaved.shot")
+    check_pipe_replaced_by_looping_link("loop.shot")
     check_file_replaced_by_pipe("replaced.shot")
 
 

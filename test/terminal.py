@@ -17,14 +17,17 @@ class Picker:
             os.dup2(os.open("list.txt", os.O_WRONLY | os.O_CREAT | os.O_TRUNC, 0o644), 1)
             os.execv(os.environ["PROGRAM"], ["picker", *arguments])
 
-    def wait_for_screen(self):
+    def wait_for_screen(self, text="Whole body"):
         screen = b""
-        while b"Whole body" not in screen:
+        while text.encode() not in screen:
             screen += os.read(self.terminal, 65536)
+
+    def press(self, keys):
+        os.write(self.terminal, keys.encode())
 
     def finish(self, keys):
         """Types keys that should end the program, and returns what went to standard output."""
-        os.write(self.terminal, keys.encode())
+        self.press(keys)
         try:
             while os.read(self.terminal, 65536):
                 pass
