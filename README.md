@@ -139,16 +139,16 @@ Structures mustn't overlap each other. If one has parts, as the quadriceps does,
 
 - **The list** is worked out from your current marks, level and `use` lines. No structure is in two of its files, and each file has something included and nothing excluded. The total is the sum of their polygons. What's missing is exactly what's included and in no file, with a true reason, and no model of it could be added. All of that holds even if there were too many combinations to try.
 - **A file that you ask for** is chosen unless one of the four reasons above applies. The check for unused files finds exactly those that aren't on the list that it's given, each with a true reason.
-- **Marking** in a tree gives the key's mark to exactly the structures on show, except that i leaves exclusions in place. Among the structures, it changes at most one, which is on show. Only i, x, c and u change your marks, and only d changes the level. Each change by i, x or c adds one step to undo, and u restores the last step exactly. A new search moves both trees to their roots.
+- **Marking** in a tree gives the key's mark to exactly the structures on show, except that i leaves exclusions in place. Among the structures, it changes at most one, which is on show. So with one side chosen, nothing on the other gets marked. Only i, x, c and u change your marks, and only d changes the level. Each change by i, x or c adds one step to undo, and u restores the last step exactly. A new search moves both trees to their roots.
 - **Opening a shot** gives just its marks and its level, or else the catalog's finest. Nothing that it excludes by name is in a chosen file. Its `use` lines and unknown names are kept, and no key changes them.
 - **A save** sets out to write all of those, with lines that give the same marks and level again, and counts only if it succeeds. Only w and p save, and p never asks for an overwrite. q alone never quits with an unsaved shot or, if you named none, with anything marked.
-- **Printing** happens at most once and never after an interruption, and gives the list that you ended with. p always asks for that list or reports a problem with the shot's file. It asks only once it has saved that file or found it unchanged. `--print` prints the shot that it opened, and writes no file.
+- **Printing** happens at most once and never after an interruption, and gives the list that you ended with. p always asks for that list or reports a problem with the shot's file. It asks only once it has saved that file or found it unchanged, which for anything but a pipe means the same bytes or still no file. `--print` prints the shot that it opened, and writes no file.
 - **An accepted catalog** has no name or file twice, even once with a side and once without. Each model has one or more known structures, none twice, and each structure is on the side that its name ends in.
 
 ## What's only tested
 `stet test --scripts` checks the rest. It compares generated sessions with a plain twin of the picker, interrupts saves on a simulated disk, and runs the built program on 9,600 structures and over 30,000 files. Only those and the other tests cover:
 
-- **Reading and writing.** That's the text of the files, the screen and the printed list, passing the right values to and from the proved code, accepting a good catalog, the exit codes and putting the terminal back. So it's only tested that a reopened shot prints the same list, that "earlier" follows the order of your `use` lines, and that each of their files is printed as either used or unused.
+- **Reading and writing.** That's the text of the files, the screen and the printed list, passing the right values to and from the proved code, accepting a good catalog, the exit codes and putting the terminal back. So it's only tested that a reopened shot prints the same list, that unknown names keep their order and spelling, that "earlier" follows the order of your `use` lines, and that each of their files is printed as either used or unused.
 - **Matching.** That's which spellings are the same name, what a search finds, and which branches a structure is under.
 - **The keys.** That's whether a key reaches its handler, however fast you type, and where the cursor goes. Once they arrive, u and p are proved to act, and d to reach the code for the next level. It's only tested which level that gives, that w, s, q, a search or marking one structure does anything at all, that p closes the screen, and that your steps to undo survive other keys. The page keys, clicks and the wheel have only a few cases.
 - **The shot's file.** That's whether a save notices someone else's change, when w overwrites, that p never takes an untouched file for a changed one, what happens with a pipe, and that a failed or interrupted save leaves a whole file.

@@ -1,4 +1,5 @@
-// The keys that work in any panel, and the answers to the question about quitting.
+// The keys that work in any panel, the answers to the question about quitting, and the keys that
+// several panels share.
 import extra/term_ui as ui
 import ./app { App }
 import ./editor { Editor }
